@@ -1,0 +1,21 @@
+# Notes
+
+## Open questions about the spec
+- **What is the snapshot's byte layout?** The spec lists the fields and no layout. I chose an 8-byte
+  header with the fields in the spec's order, and then the descriptors as virtio lays them out. A
+  capture tool with another layout needs a change to src/snapshot.stet.
+- **When do the two bits "contradict the driver's wrap counter"?** I followed virtio's packed ring.
+  The driver's counter fixes every descriptor's avail bit, but it fixes the used bit only until the
+  device reaches that descriptor. So the device's next index is read as the place where it will
+  write its next used descriptor. If a capture holds the driver's own, later, view of that index, a
+  descriptor that the device has just finished with is named as a contradiction.
+- **Where does the re-encoded snapshot go?** It replaces the original, unless `-o` names a file.
+
+## Rules that must always hold
+1. If I change nothing in the text, I get my original bytes back exactly.
+2. The descriptor that's named is the first contradiction, counted from the driver's next index and
+   wrapping around the ring. If none is named, there is none.
+3. A ring that a correct driver and a correct device produced is never blamed.
+4. Every index and buffer id in an accepted snapshot is below the ring size.
+5. Text that can't be read is never saved as a snapshot. It comes back to me with its errors.
+6. My snapshot is never left half written, and my edits are never thrown away unless I ask.
