@@ -1,0 +1,45 @@
+// Rings that the tests of several modules share.
+import codec
+import ./ring { Descriptor, Position, Ring }
+
+// The device has used descriptor 0, descriptor 1 is waiting for it, and descriptor 2 is untouched.
+pub fn sample_ring() -> Ring {
+  Ring {
+    driver: Position { wrap: true, next: 2 },
+    device: Position { wrap: true, next: 1 },
+    descriptors: [
+      Descriptor { address: 0x1122_3344_5566_7788, length: 1500, id: 2, flags: 0x8082 },
+      Descriptor { address: 0x2000, length: 64, id: 1, flags: 0x0080 },
+      Descriptor { address: 0, length: 0, id: 0, flags: 0 },
+    ],
+  }
+}
+
+// The snapshot of `sample_ring`, worked out by hand.
+pub fn sample_bytes() -> List<u8> {
+  hex = [
+    "0300 01 01 0200 0100",
+    "8877665544332211 dc050000 0200 8280",
+    "0020000000000000 40000000 0100 8000",
+    "0000000000000000 00000000 0000 0000",
+  ]
+
+  codec.from_hex(hex.join("").replace(" ", "")) else panic("the sample is hexadecimal")
+}
+
+// Generated values, from which `ring` makes a ring by bringing each index and id into range.
+pub data RingParts { driver: Position, device: Position, first: Descriptor, rest: List<Descriptor> }
+
+pub fn RingParts.ring(self) -> Ring {
+  var descriptors = copy @rest
+  descriptors.insert(0, @first)
+  size = u16(descriptors.size)
+  Ring {
+    driver: Position { ..@driver, next: @driver.next % size },
+    device: Position { ..@device, next: @device.next % size },
+    descriptors: descriptors.map(descriptor => Descriptor {
+      ..descriptor,
+      id: descriptor.id % size,
+    }),
+  }
+}
