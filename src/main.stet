@@ -5,6 +5,7 @@ import cli
 import io
 import system
 import ./snapshot
+import ./validation
 
 // Checks a snapshot of a packed descriptor ring.
 data Options { file: cli.File }
@@ -23,6 +24,7 @@ fn main() -> u8 {
     return report_error(2, "{path} isn't a valid snapshot: {e}")
   }
 
-  Console.print("The ring size is {ring.size()}.")
-  0
+  verdict = validation.validate(ring)
+  Console.print(verdict.lines().join("\n"))
+  if verdict.is_consistent() { 0 } else { 1 }
 }

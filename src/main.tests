@@ -6,9 +6,21 @@ fn with_tool(scene: fn()) {
   scenarios.run(main, autostart: false, files: [("ring.bin", sample_bytes())], scene)
 }
 
-test "a valid snapshot is accepted" with scenarios {
+const all_clear = "No descriptor contradicts the driver's wrap counter.\n"
+
+test "a consistent ring exits with 0" with scenarios {
   with_tool(() => {
-    expect run_command("ring.bin") == CommandResult { stdout: "The ring size is 3.\n" }
+    expect run_command("ring.bin") == CommandResult { stdout: all_clear }
+  })
+}
+
+test "a contradiction is named, and exits with 1" with scenarios {
+  with_tool(() => {
+    var bytes = sample_bytes()
+    bytes[38] = 0
+    write_file("ring.bin", bytes)
+    outcome = run_command("ring.bin")
+    expect outcome.exit_code == 1 and outcome.stdout.starts_with("Descriptor 1 contradicts")
   })
 }
 

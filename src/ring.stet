@@ -1,6 +1,29 @@
 // A virtio packed descriptor ring, and where the driver and the device are in it.
 
+// The bits of a descriptor's flags, from the lowest. Those that virtio doesn't define go by number.
+pub type Flag =
+  | next
+  | write
+  | indirect
+  | bit3
+  | bit4
+  | bit5
+  | bit6
+  | avail
+  | bit8
+  | bit9
+  | bit10
+  | bit11
+  | bit12
+  | bit13
+  | bit14
+  | used
+
+pub fn Flag.mask(self) -> u16 { u16(1) << Int(self) }
+
 pub data Descriptor { address: u64, length: u32, id: u16, flags: u16 }
+
+pub fn Descriptor.has(self, flag: Flag) -> Bool { (@flags & flag.mask()) != 0 }
 
 // Where one side will write next. Its wrap counter flips each time it passes the end of the ring.
 pub data Position { wrap: Bool, next: u16 }
