@@ -1,0 +1,63 @@
+fn with_flags(flags: u16) -> Entry {
+  :descriptor(7, Descriptor { address: 0xabc, length: 64, id: 2, flags })
+}
+
+const before_flags = "desc 7 addr 0x0000000000000abc len 64 id 2 flags"
+
+test "each kind of line" {
+  expect format(:size(256)) == "size 256"
+  expect format(:driver(Position { wrap: true, next: 2 })) == "driver wrap 1 next 2"
+  expect format(:device(Position { wrap: false, next: 9 })) == "device wrap 0 next 9"
+  expect format(with_flags(0)) == before_flags
+}
+
+test "the flags have virtio's names and bits" {
+  (flags, names) = each(
+    (0x0001, "next"),
+    (0x0002, "write"),
+    (0x0004, "indirect"),
+    (0x0080, "avail"),
+    (0x8000, "used"),
+    (0x4188, "bit3 avail bit8 bit14"),
+  )
+
+  expect format(with_flags(u16(flags))) == "{before_flags} {names}"
+}
+
+test "a line reads back" (entry: Entry) { expect parse(format(entry)) == entry }
+
+test "the largest values read back" {
+  entry: Entry = :descriptor(0xffff, Descriptor {
+    address: 0xffff_ffff_ffff_ffff,
+    length: 0xffff_ffff,
+    id: 0xffff,
+    flags: 0xffff,
+  })
+
+  expect parse(format(entry)) == entry
+}
+
+test "spacing, comments, the base of a number and the order of flags are free" {
+  expect parse(each("", " \t", "# size 3", "  #")) is none
+  expect parse("\tdesc  0x7 addr 2748 len 0x40 id 02 flags used avail# next") == with_flags(0x8080)
+  expect parse("desc 7 addr 0xABC len 64 id 2 flags") == with_flags(0)
+}
+
+test "a number that's malformed or too large for its field is refused" {
+  word = each("65536", "0x10000", "-1", "+1", "0x", "1.0", "ff", "99999999999999999999999")
+  expect parse("size {word}") fails :bad_number("size", _, 0xffff)
+  expect parse("driver wrap 1 next {word}") fails :bad_number("next", _, 0xffff)
+  expect parse("desc {word} addr 0 len 0 id 0 flags") fails :bad_number("desc", _, 0xffff)
+  expect parse("desc 0 addr 0 len 0 id {word} flags") fails :bad_number("id", _, 0xffff)
+  expect parse("device wrap 2 next 0") fails :bad_number("wrap", "2", 1)
+  expect parse("desc 0 addr 0 len 0x100000000 id 0 flags") fails :bad_number("len", _, _)
+  expect parse("desc 0 addr 0x10000000000000000 len 0 id 0 flags") fails :bad_number("addr", _, _)
+}
+
+test "a line of the wrong form is refused" {
+  expect parse("sise 3") fails :unknown_keyword("sise")
+  expect parse(each("size", "size 3 4")) fails :wrong_form(:size)
+  expect parse("driver next 1 wrap 1") fails :wrong_form(:driver)
+  expect parse("desc 0 addr 0 len 0 id 0") fails :wrong_form(:desc)
+  expect parse("{before_flags} avail usde") fails :unknown_flag("usde")
+}
