@@ -1,30 +1,69 @@
-// ringedit SNAPSHOT
+// ringedit SNAPSHOT [-o FILE]
 //
-// Reads a snapshot of a packed descriptor ring, and checks it.
+// Opens a snapshot of a packed descriptor ring as text in the user's editor, saves the result, and
+// names the first descriptor that contradicts the driver's wrap counter.
 import cli
+import file_changes
 import io
 import system
+import ./editing
+import ./ring { Ring }
 import ./snapshot
 import ./validation
 
-// Checks a snapshot of a packed descriptor ring.
-data Options { file: cli.File }
+// Opens a packed-ring snapshot in your editor, saves your changes, and checks the ring.
+data Options {
+  file: cli.File,
+  out: cli.File?,  // save to FILE, and leave the snapshot as it is
+}
 
-Options is cli.Cli { file as "SNAPSHOT" }
+Options is cli.Cli { file as "SNAPSHOT", out as "-o --out FILE" }
 
-fn report_error(exit_code: u8, message: Str) -> u8 {
-  io.report(exit_code, "ringedit: {system.unquoted_line(message)}")
+table Exit     | code: u8 {
+  consistent   | 0
+  inconsistent | 1
+  bad_input    | 2
+  not_saved    | 3
+}
+
+fn save(path: Path, out: Path?, original: [u8], edited: [u8]) {
+  if out is some(other) and not io.is_same_file(other, path) {
+    io.save_or_print(other, add => add(edited))
+  } else if edited != original {
+    // A new capture may have replaced the snapshot while the editor was open.
+    file_changes.Snapshot { bytes: copy original }.replace_if_unchanged(path, edited)
+  }
+}
+
+fn print_verdict(ring: Ring) -> Exit {
+  verdict = validation.validate(ring)
+  for line in verdict.lines() { Console.print(line) }
+  if verdict.is_consistent() { :consistent } else { :inconsistent }
+}
+
+fn report_error(exit: Exit, message: Str) -> u8 {
+  io.report(exit.code, "ringedit: {system.unquoted_line(message)}")
 }
 
 fn main() -> u8 {
   options = cli.read<Options>("ringedit") catch e { return cli.report(e) }
   path = options.file.path()
-  original = io.read(path, max_bytes: snapshot.max_bytes) catch e { return report_error(2, "{e}") }
-  ring = snapshot.decode(original) catch e {
-    return report_error(2, "{path} isn't a valid snapshot: {e}")
+  original = io.read(path, max_bytes: snapshot.max_bytes) catch e {
+    return report_error(:bad_input, "{e}")
   }
 
-  verdict = validation.validate(ring)
-  Console.print(verdict.lines().join("\n"))
-  if verdict.is_consistent() { 0 } else { 1 }
+  captured = snapshot.decode(original) catch e {
+    return report_error(:bad_input, "{path} isn't a valid snapshot: {e}")
+  }
+
+  edited = editing.edit_ring(captured) catch e {
+    return report_error(:not_saved, "nothing was saved: {e}")
+  }
+
+  save(path, options.out?.path(), original, snapshot.encode(edited)) catch e {
+    _ = print_verdict(edited)
+    return report_error(:not_saved, "couldn't save: {e}")
+  }
+
+  print_verdict(edited).code
 }

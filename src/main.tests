@@ -1,38 +1,148 @@
-// These tests run the real main on a simulated machine.
-import server/scenarios { CommandResult, run_command, write_file }
-import ./samples { sample_bytes }
-
-fn with_tool(scene: fn()) {
-  scenarios.run(main, autostart: false, files: [("ring.bin", sample_bytes())], scene)
+// These tests run the real main on a simulated machine, with a scripted editor.
+import tasks
+import server/scenarios {
+  CommandResult, read_file, read_file_bytes, run_command, start_command, write_file,
 }
+import ./samples { sample_bytes, sample_text }
 
 const all_clear = "No descriptor contradicts the driver's wrap counter.\n"
 
-test "a consistent ring exits with 0" with scenarios {
-  with_tool(() => {
+// Edits for the scripted editor. The first sets the used bit of the pending descriptor.
+const mark_used = "id 1 flags avail>id 1 flags avail used"
+
+fn marked_used_bytes() -> List<u8> {
+  var bytes = sample_bytes()
+  bytes[39] = 0x80
+  bytes
+}
+
+const marked_used_report = """
+  Descriptor 1 contradicts the driver's wrap counter, 1: it has avail=1 used=1.
+  It's below the driver's next index, so it's from this lap and needs avail=1.
+  The device hasn't reached it, so it needs used=0.
+
+  """
+
+// Stands in for the shell that runs the editor. Each time it's opened, it takes one line from the
+// file "script", and does each of that line's steps. It copies what it was given to "seen".
+fn scripted_editor() -> u8 {
+  play_script() catch e { panic("the scripted editor failed: {e}") }
+}
+
+fn play_script() -> u8 {
+  file = system.any_path(Env.get("APP_FILE") else panic("the editor is given a file"))
+  var text = io.read_text(file)
+  io.save("seen", text)
+  script = io.read_text("script")
+  (steps, some(later)) = script.cut('\n') else panic("the editor was opened too often")
+  io.save("script", later)
+  for step in steps.split(';') {
+    match step.cut('>') {
+      (from, some(to)) => text = text.replace(from, to)
+      ("clear", none) => text = ""
+      ("wait", none) => _ = tasks.sleep(1m)
+      ("abort", none) => return 1
+      else => {}
+    }
+
+    io.save(file, text)
+  }
+
+  0
+}
+
+// Runs a test's commands on a machine whose editor is opened once for each line of `script`.
+fn with_editor(script: [Str], scene: fn()) {
+  scenarios.run(
+    main,
+    autostart: false,
+    settings: ["EDITOR=scripted"],
+    files: [
+      ("ring.bin", sample_bytes()),
+      ("script", script.map(line => "{line}\n").join("").bytes),
+      ("/tmp/other", "".bytes),
+    ],
+    other_programs: _ => scripted_editor(),
+    scene,
+  )
+}
+
+fn seen() -> Text { read_file("seen") else panic("the editor was opened") }
+
+fn refused(exit_code: Int, message: Str) -> CommandResult {
+  CommandResult { exit_code, stderr: "ringedit: {message}\n" }
+}
+
+test "an unchanged text gives back the same bytes" with scenarios {
+  with_editor(["", ""], () => {
     expect run_command("ring.bin") == CommandResult { stdout: all_clear }
+    expect seen().ends_with("# Before your changes:\n# {all_clear}{sample_text}")
+    expect read_file_bytes("ring.bin") == sample_bytes()
+    expect run_command("ring.bin -o out.bin") == CommandResult { stdout: all_clear }
+    expect read_file_bytes("out.bin") == sample_bytes()
   })
 }
 
-test "a contradiction is named, and exits with 1" with scenarios {
-  with_tool(() => {
-    var bytes = sample_bytes()
-    bytes[38] = 0
-    write_file("ring.bin", bytes)
-    outcome = run_command("ring.bin")
+test "a flipped flag is saved and named, and can be flipped back" with scenarios {
+  with_editor([mark_used, "id 1 flags avail used>id 1 flags avail"], () => {
+    expect run_command("ring.bin") == CommandResult { exit_code: 1, stdout: marked_used_report }
+    expect read_file_bytes("ring.bin") == marked_used_bytes()
+    expect run_command("ring.bin") == CommandResult { stdout: all_clear }
+    expect seen().contains("# Descriptor 1 contradicts")
+    expect read_file_bytes("ring.bin") == sample_bytes()
+  })
+}
+
+test "with -o, the snapshot is left as it is" with scenarios {
+  with_editor(["driver wrap 1 next 2>driver wrap 1 next 1"], () => {
+    outcome = run_command("ring.bin -o out.bin")
     expect outcome.exit_code == 1 and outcome.stdout.starts_with("Descriptor 1 contradicts")
+    var moved = sample_bytes()
+    moved[4] = 1
+    expect read_file_bytes("out.bin") == moved
+    expect read_file_bytes("ring.bin") == sample_bytes()
   })
 }
 
 test "a missing or invalid snapshot is refused" with scenarios {
-  with_tool(() => {
-    expect run_command("x")
-      == CommandResult { exit_code: 2, stderr: "ringedit: \"x\": no such file or folder\n" }
-
+  with_editor([], () => {
+    expect run_command("x") == refused(2, "\"x\": no such file or folder")
     write_file("short.bin", sample_bytes()[..40])
-    expect run_command("short.bin") == CommandResult {
-      exit_code: 2,
-      stderr: "ringedit: short.bin isn't a valid snapshot: it has 40 bytes, but a ring of size 3 takes 56\n",
-    }
+    expect run_command("short.bin") == refused(
+      2,
+      "short.bin isn't a valid snapshot: it has 40 bytes, but a ring of size 3 takes 56",
+    )
+  })
+}
+
+test "nothing is saved without an editor" with scenarios {
+  scenarios.run(
+    main,
+    autostart: false,
+    files: [("ring.bin", sample_bytes()), ("/tmp/other", "".bytes)],
+    () => {
+      expect run_command("ring.bin")
+        == refused(3, "nothing was saved: set VISUAL or EDITOR to the command for your editor")
+    },
+  )
+}
+
+test "nothing is saved if the editor fails, or the text is emptied" with scenarios {
+  with_editor(["abort", "clear"], () => {
+    expect run_command("ring.bin -o out.bin")
+      == refused(3, "nothing was saved: the editor exited with code 1")
+    expect run_command("ring.bin -o out.bin")
+      == refused(3, "nothing was saved: canceled, since the text is empty")
+    expect read_file_bytes("out.bin") is none
+  })
+}
+
+test "of two edits at once, the later doesn't overwrite the earlier" with scenarios {
+  with_editor(["wait;len 64>len 65", mark_used], () => {
+    slow = start_command(each("ring.bin", "ring.bin -o ring.bin"))
+    scenarios.wait(1s)
+    expect run_command("ring.bin").exit_code == 1
+    expect slow.wait_for_exit(2m) == 3
+    expect read_file_bytes("ring.bin") == marked_used_bytes()
   })
 }

@@ -20,6 +20,7 @@ expect_text() {
 
 # A ring of one untouched descriptor.
 { printf '\1\0\1\1\0\0\0\0'; head -c 16 /dev/zero; } > ring.bin
+export VISUAL=true
 expect_exit 0 "$PROGRAM" ring.bin
 
 expect_exit 2 "$PROGRAM" missing
