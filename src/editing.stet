@@ -2,8 +2,9 @@
 import exec
 import io
 import user
+import ./error_marks
 import ./ring { Ring }
-import ./ring_text
+import ./ring_text { Mistake }
 import ./validation
 
 const instructions = """
@@ -13,7 +14,7 @@ const instructions = """
   """
 
 // Why the editor gave no ring.
-pub type Stopped = no_editor | editor_failed(exec.ExitStatus) | canceled | unreadable
+pub type Stopped = no_editor | editor_failed(exec.ExitStatus) | canceled | gave_up(List<Mistake>)
 
 Stopped is Shown {
   fn text(self) -> Text {
@@ -23,15 +24,23 @@ Stopped is Shown {
       :editor_failed(:killed(signal)) => "the editor was killed by signal {signal}"
       :editor_failed(_) => "the editor couldn't be run"
       :canceled => "canceled, since the text is empty"
-      :unreadable => "the text has errors"
+      :gave_up(_) => "the text still has errors"
     }
   }
 }
 
+// Reopens the editor until the text can be read, or the user leaves its errors as they are.
 pub fn edit_ring(ring: Ring) -> Ring fails Stopped | io.Error {
-  text = run_editor(opening_text(ring))
-  if text.is_blank() { fail Stopped.canceled }
-  ring_text.parse(text) catch _ { fail Stopped.unreadable }
+  var text = run_editor(opening_text(ring))
+  loop {
+    if text.is_blank() { fail Stopped.canceled }
+    return ring_text.parse(text) catch e {
+      corrected = run_editor(error_marks.add(text, e.mistakes))
+      if corrected == text { fail Stopped.gave_up(e.mistakes) }
+      text = corrected
+      continue
+    }
+  }
 }
 
 fn opening_text(ring: Ring) -> Text {
@@ -41,7 +50,7 @@ fn opening_text(ring: Ring) -> Text {
 
 fn run_editor(text: Str) -> Text fails Stopped | io.Error {
   match user.any_editor(text, io.temp_folder(), ".txt") {
-    :saved(edited) => edited
+    :saved(edited) => error_marks.remove(edited)
     :no_editor => fail Stopped.no_editor
     :failed(status) | :draft_left(_, status) => fail Stopped.editor_failed(status)
   }

@@ -57,6 +57,10 @@ fn main() -> u8 {
   }
 
   edited = editing.edit_ring(captured) catch e {
+    if e is editing.Stopped(:gave_up(mistakes)) {
+      for mistake in mistakes { io.print_error("ringedit: {mistake}") }
+    }
+
     return report_error(:not_saved, "nothing was saved: {e}")
   }
 

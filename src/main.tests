@@ -137,6 +137,32 @@ test "nothing is saved if the editor fails, or the text is emptied" with scenari
   })
 }
 
+test "an unreadable text is reopened with its errors until it's fixed" with scenarios {
+  with_editor(["{mark_used};len 64>len x;id 2>id 3", "len x>len 64", "id 3>id 2"], () => {
+    expect run_command("ring.bin") == CommandResult { exit_code: 1, stdout: marked_used_report }
+    expect read_file_bytes("ring.bin") == marked_used_bytes()
+
+    // The last text had only the error that was still there.
+    expect seen().starts_with("#! This text has 1 error.") and seen().count("#! Error") == 1
+    expect seen().contains(
+      "id 3 flags write avail used\n#! Error in the line above: the buffer id, 3, isn't below"
+    )
+  })
+}
+
+test "leaving the errors as they are gives up" with scenarios {
+  with_editor(["id 2>id 3", ""], () => {
+    outcome = run_command("ring.bin")
+    expect outcome.exit_code == 3 and outcome.stdout == ""
+    expect outcome.stderr.lines() == [
+      "ringedit: line 10: the buffer id, 3, isn't below the ring size, 3",
+      "ringedit: nothing was saved: the text still has errors",
+    ]
+
+    expect read_file_bytes("ring.bin") == sample_bytes()
+  })
+}
+
 test "of two edits at once, the later doesn't overwrite the earlier" with scenarios {
   with_editor(["wait;len 64>len 65", mark_used], () => {
     slow = start_command(each("ring.bin", "ring.bin -o ring.bin"))

@@ -8,6 +8,12 @@ pub data Unreadable { mistakes: List<Mistake> }
 // `line` counts from 0, and is none if the mistake is that the text ends too soon.
 pub data Mistake { line: Size?, problem: Problem }
 
+Mistake is Shown {
+  fn text(self) -> Text {
+    if @line is some(line) { "line {line + 1}: {@problem}" } else { "at the end: {@problem}" }
+  }
+}
+
 pub type Problem =
   | bad_line(BadLine)
   | expected(Keyword)

@@ -1,0 +1,34 @@
+// Shows a text's mistakes in the text itself, as comments that can be told from the user's own.
+import ./ring_text { Mistake }
+
+const mark = "#!"
+
+// Puts a summary at the top, and each mistake below its line.
+pub fn add(text: Str, mistakes: [Mistake]) -> Text {
+  var marked = "{mark} This text has {mistakes.size.with_noun("error", "errors")}. Look for the lines that start with {mark}.\n"
+  marked.add("{mark} To give up, quit without changing anything.\n")
+
+  by_line = mistakes.group_by(mistake => mistake.line)
+  for index, line in text.lines() {
+    marked.add("{line}\n")
+    if by_line.get(index) is some(here) { add_marks(edit marked, "in the line above", here) }
+  }
+
+  if by_line.get(none) is some(at_end) { add_marks(edit marked, "at the end", at_end) }
+  marked
+}
+
+// It also drops byte order marks, and ends every line with a plain LF, so that two texts that
+// differ only in how an editor saved them come out equal.
+pub fn remove(text: Str) -> Text {
+  var plain = ""
+  for line in text.replace("\u{feff}", "").lines() {
+    if not line.starts_with(mark) { plain.add("{line.trim_end_chars("\r")}\n") }
+  }
+
+  plain
+}
+
+fn add_marks(edit marked: Text, place: Str, mistakes: [Mistake]) {
+  for mistake in mistakes { marked.add("{mark} Error {place}: {mistake.problem}\n") }
+}
