@@ -1,4 +1,5 @@
 // Lets the user change a ring in their own editor.
+import codec
 import exec
 import io
 import user
@@ -29,13 +30,20 @@ Stopped is Shown {
   }
 }
 
+// Remembers the user's changes, so that they can be kept if the snapshot isn't saved.
+pub type Session { opening: Text, draft: Draft = :unchanged }
+
+// `left` is the editor's own file, which holds a change that was saved before the editor failed.
+type Draft = unchanged | changed(Text) | left(Path)
+
+pub fn Session.new(ring: Ring) -> Session { Session { opening: opening_text(ring) } }
+
 // Reopens the editor until the text can be read, or the user leaves its errors as they are.
-pub fn edit_ring(ring: Ring) -> Ring fails Stopped | io.Error {
-  var text = run_editor(opening_text(ring))
+pub fn Session.run(edit self) -> Ring fails Stopped | io.Error {
+  var text = @run_editor(@opening)
   loop {
-    if text.is_blank() { fail Stopped.canceled }
     return ring_text.parse(text) catch e {
-      corrected = run_editor(error_marks.add(text, e.mistakes))
+      corrected = @run_editor(error_marks.add(text, e.mistakes))
       if corrected == text { fail Stopped.gave_up(e.mistakes) }
       text = corrected
       continue
@@ -43,15 +51,37 @@ pub fn edit_ring(ring: Ring) -> Ring fails Stopped | io.Error {
   }
 }
 
+// Puts the user's latest text in a file and returns its path, or returns none if there's no change.
+pub fn Session.keep_draft(self) -> Path? fails io.Error {
+  match @draft {
+    :unchanged => none
+    :left(path) => path
+    :changed(text) => {
+      path: Path = "{io.temp_folder()}/ringedit-{codec.hex(Random.bytes(8))}.txt"
+      io.save_private(path, text)
+      path
+    }
+  }
+}
+
+fn Session.run_editor(edit self, shown: Str) -> Text fails Stopped | io.Error {
+  match user.any_editor(shown, io.temp_folder(), ".txt") {
+    :saved(edited) => {
+      text = error_marks.remove(edited)
+      @draft = if text.is_blank() or text == @opening { :unchanged } else { :changed(text) }
+      if text.is_blank() { fail Stopped.canceled }
+      text
+    }
+    :no_editor => fail Stopped.no_editor
+    :failed(status) => fail Stopped.editor_failed(status)
+    :draft_left(path, status) => {
+      @draft = :left(path)
+      fail Stopped.editor_failed(status)
+    }
+  }
+}
+
 fn opening_text(ring: Ring) -> Text {
   verdict = validation.validate(ring).lines().join("\n")
   ring_text.format(ring, "{instructions}\n\nBefore your changes:\n{verdict}\n")
-}
-
-fn run_editor(text: Str) -> Text fails Stopped | io.Error {
-  match user.any_editor(text, io.temp_folder(), ".txt") {
-    :saved(edited) => error_marks.remove(edited)
-    :no_editor => fail Stopped.no_editor
-    :failed(status) | :draft_left(_, status) => fail Stopped.editor_failed(status)
-  }
 }

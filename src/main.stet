@@ -45,6 +45,16 @@ fn report_error(exit: Exit, message: Str) -> u8 {
   io.report(exit.code, "ringedit: {system.unquoted_line(message)}")
 }
 
+fn report_not_saved(session: editing.Session, message: Str) -> u8 {
+  code = report_error(:not_saved, message)
+  draft = session.keep_draft() catch e {
+    return report_error(:not_saved, "couldn't keep your text: {e}")
+  }
+
+  if draft is some(path) { io.print_error("ringedit: your text is in {path}") }
+  code
+}
+
 fn main() -> u8 {
   options = cli.read<Options>("ringedit") catch e { return cli.report(e) }
   path = options.file.path()
@@ -56,17 +66,18 @@ fn main() -> u8 {
     return report_error(:bad_input, "{path} isn't a valid snapshot: {e}")
   }
 
-  edited = editing.edit_ring(captured) catch e {
+  var session = editing.Session.new(captured)
+  edited = session.run() catch e {
     if e is editing.Stopped(:gave_up(mistakes)) {
       for mistake in mistakes { io.print_error("ringedit: {mistake}") }
     }
 
-    return report_error(:not_saved, "nothing was saved: {e}")
+    return report_not_saved(session, "nothing was saved: {e}")
   }
 
   save(path, options.out?.path(), original, snapshot.encode(edited)) catch e {
     _ = print_verdict(edited)
-    return report_error(:not_saved, "couldn't save: {e}")
+    return report_not_saved(session, "couldn't save: {e}")
   }
 
   print_verdict(edited).code

@@ -26,7 +26,7 @@ const marked_used_report = """
 // Stands in for the shell that runs the editor. Each time it's opened, it takes one line from the
 // file "script", and does each of that line's steps. It copies what it was given to "seen".
 fn scripted_editor() -> u8 {
-  play_script() catch e { panic("the scripted editor failed: {e}") }
+  play_script() catch e { io.report(1, "editor: {e}") }
 }
 
 fn play_script() -> u8 {
@@ -68,6 +68,12 @@ fn with_editor(script: [Str], scene: fn()) {
 }
 
 fn seen() -> Text { read_file("seen") else panic("the editor was opened") }
+
+// Returns what's in the file that a command said it kept the user's text in.
+fn draft_of(outcome: CommandResult) -> Text {
+  (_, some(path)) = outcome.stderr.cut_text("your text is in ") else panic("no draft was named")
+  read_file(path.trim()) else panic("the draft is missing")
+}
 
 fn refused(exit_code: Int, message: Str) -> CommandResult {
   CommandResult { exit_code, stderr: "ringedit: {message}\n" }
@@ -154,12 +160,46 @@ test "leaving the errors as they are gives up" with scenarios {
   with_editor(["id 2>id 3", ""], () => {
     outcome = run_command("ring.bin")
     expect outcome.exit_code == 3 and outcome.stdout == ""
-    expect outcome.stderr.lines() == [
+    expect outcome.stderr.lines()[..2] == [
       "ringedit: line 10: the buffer id, 3, isn't below the ring size, 3",
       "ringedit: nothing was saved: the text still has errors",
     ]
 
+    expect outcome.stderr.lines().size == 3
+    expect draft_of(outcome).lines()[9]
+      == "desc 0 addr 0x1122334455667788 len 1500 id 3 flags write avail used"
     expect read_file_bytes("ring.bin") == sample_bytes()
+  })
+}
+
+test "changes are kept if the editor fails, at once or when it's reopened" with scenarios {
+  script = each<List<Str>>(
+    ["len 64>len 65;abort"],
+    ["len 64>len 65;size>sise", "abort"],
+    ["size>sise", "len 64>len 65;abort"],
+  )
+  with_editor(script, () => {
+    outcome = run_command("ring.bin")
+    expect outcome.exit_code == 3 and draft_of(outcome).contains("len 65")
+    expect read_file_bytes("ring.bin") == sample_bytes()
+  })
+}
+
+test "if the save fails, the ring is still checked and the changes are kept" with scenarios {
+  with_editor([mark_used], () => {
+    outcome = run_command("ring.bin -o missing/out.bin")
+    expect outcome.exit_code == 3 and outcome.stdout == marked_used_report
+    expect outcome.stderr.starts_with("ringedit: couldn't save: ")
+    expect draft_of(outcome).contains("id 1 flags avail used")
+  })
+}
+
+test "a crash or a failing disk leaves the old snapshot or the new one" with scenarios {
+  with_editor([mark_used], () => {
+    var exit_code: Int? = none
+    _ = simulate(() => { exit_code = run_command("ring.bin").exit_code })
+    saved = read_file_bytes("ring.bin")
+    expect saved == marked_used_bytes() or (saved == sample_bytes() and exit_code != 1)
   })
 }
 
