@@ -18,10 +18,33 @@ expect_text() {
   grep -qF -- "$2" "$1" || { echo "expected '$2' in $1, but got: $(cat "$1")"; exit 1; }
 }
 
-# A ring of one untouched descriptor.
-{ printf '\1\0\1\1\0\0\0\0'; head -c 16 /dev/zero; } > ring.bin
-export VISUAL=true
-expect_exit 0 "$PROGRAM" ring.bin
+mkdir drafts
+export TMPDIR="$PWD/drafts"
+unset VISUAL
+
+# A new ring of two descriptors.
+{ printf '\2\0\1\1\0\0\0\0'; head -c 32 /dev/zero; } > ring.bin
+cp ring.bin original.bin
+
+expect_exit 0 env EDITOR=true "$PROGRAM" ring.bin -o same.bin
+cmp original.bin same.bin
+
+# This editor misspells a flag, and corrects it when it's shown the error.
+cat > editor.sh <<'END'
+if grep -q '^#! Error.*`avial`' "$1"; then change='s/avial/avail/'; else change='/^desc 1/s/$/ avial/'; fi
+sed "$change" "$1" > edited.txt && cp edited.txt "$1"
+END
+expect_exit 1 env EDITOR="sh editor.sh" "$PROGRAM" ring.bin
+expect_text out 'Descriptor 1 contradicts'
+{ head -c 38 original.bin; printf '\200\0'; } | cmp - ring.bin
+test -z "$(ls -A drafts)"
+
+# This one never corrects its mistake, so the text is kept and the snapshot isn't touched.
+echo 'size 0' > bad.txt
+cp original.bin ring.bin
+expect_exit 3 env EDITOR="cp bad.txt" "$PROGRAM" ring.bin
+cmp original.bin ring.bin
+cmp bad.txt drafts/ringedit-*.txt
 
 expect_exit 2 "$PROGRAM" missing
 expect_text err 'no such file or folder'
