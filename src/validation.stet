@@ -5,7 +5,9 @@
 // batch. So avail always shows the lap in which the driver last wrote a descriptor, and used is
 // only certain while the descriptor is pending, which is until the device reaches it. A new ring is
 // all zeros with both counters at 1, and so looks like one that was fully used in the lap before.
-import ./ring { Ring }
+import ./ring { Descriptor, Position, Ring }
+
+part proofs/validation
 
 pub data Contradiction {
   index: Size,
@@ -19,7 +21,56 @@ pub data Contradiction {
 pub data Verdict { contradiction: Contradiction?, is_device_ahead: Bool }
 
 pub fn validate(ring: Ring) -> Verdict {
+  // A descriptor is named unless there's no contradiction, and it's the first from the driver's
+  // next.
+  claim (result.contradiction is none) == has_no_contradiction(ring)
+  claim if result.contradiction is some(found) {
+    found.index < ring.size() and contradicts(ring, found.index) and every index in 0..ring.size() {
+      if contradicts(ring, index) {
+        steps_from_driver(ring, found.index) <= steps_from_driver(ring, index)
+      }
+    }
+  }
+
+  claim result.is_device_ahead == (backlog(ring) > ring.size())
+
   Verdict { contradiction: first_contradiction(ring), is_device_ahead: is_device_ahead(ring) }
+}
+
+// The rule, in terms of distances and virtio's own masks.
+pub spec fn contradicts(ring: Ring, index: Int) -> Bool {
+  if not 0 <= index < ring.descriptors.size { return false }
+  flags = ring.descriptors[index].flags
+  avail = (flags & 0x0080) != 0
+  used = (flags & 0x8000) != 0
+
+  // The driver wrote this descriptor `age` steps ago, and has wrapped since if that's before
+  // index 0.
+  age = ring.descriptors.size - steps_from_driver(ring, index)
+  wrap_then = ring.driver.wrap != (age > ring.driver.next)
+  if age <= backlog(ring) <= ring.descriptors.size {
+    avail != wrap_then or used == wrap_then
+  } else {
+    avail != wrap_then
+  }
+}
+
+pub spec fn has_no_contradiction(ring: Ring) -> Bool {
+  every index in 0..ring.descriptors.size { not contradicts(ring, index) }
+}
+
+pub spec fn steps_from_driver(ring: Ring, index: Int) -> Int {
+  steps = index - ring.driver.next
+  if steps < 0 { steps + ring.descriptors.size } else { steps }
+}
+
+// How many steps the device has to take to have the driver's index and wrap counter.
+pub spec fn backlog(ring: Ring) -> Int {
+  size = ring.descriptors.size
+  steps = Int(ring.driver.next)
+    - ring.device.next
+    + if ring.driver.wrap == ring.device.wrap { 0 } else { size }
+  if steps < 0 { steps + 2 * size } else { steps }
 }
 
 pub fn Verdict.is_consistent(self) -> Bool { @contradiction is none and not @is_device_ahead }
@@ -39,6 +90,8 @@ fn first_contradiction(ring: Ring) -> Contradiction? {
 
 fn contradiction_at(ring: Ring, index: Size) -> Contradiction? {
   require index < ring.size()
+  claim (result is not none) == contradicts(ring, index)
+  claim if result is some(found) { found.index == index }
 
   descriptor = ring.descriptors[index]
   suspect = Contradiction {
