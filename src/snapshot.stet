@@ -6,6 +6,8 @@
 // The header is followed by exactly as many descriptors as the ring size says.
 import ./ring { Descriptor, Position, Ring }
 
+part proofs/snapshot
+
 const header_bytes = 8
 const descriptor_bytes = 16
 
@@ -38,6 +40,11 @@ Invalid is Shown {
 }
 
 pub fn decode(bytes: [u8]) -> Ring fails Invalid {
+  claim if succeeds { holds(bytes, result) }
+  claim every ring: Ring {
+    if holds(bytes, ring) { succeeds }
+  }
+
   if bytes.size < header_bytes { fail :no_header }
   size = bytes.load_le16(0)
   if bytes.size != length_for(size) { fail :wrong_length(size, bytes.size) }
@@ -46,6 +53,11 @@ pub fn decode(bytes: [u8]) -> Ring fails Invalid {
 
   var descriptors = List<Descriptor>()
   for index in 0..Int(size) {
+    invariant descriptors.size == index
+    invariant every i in 0..index {
+      holds_descriptor(bytes, 8 + 16 * i, descriptors[i]) and descriptors[i].id < size
+    }
+
     descriptor = descriptor_at(bytes, header_bytes + descriptor_bytes * index)
     if descriptor.id >= size { fail :id_out_of_range(index, descriptor.id, size) }
     descriptors.push(descriptor)
@@ -55,14 +67,48 @@ pub fn decode(bytes: [u8]) -> Ring fails Invalid {
 }
 
 pub fn encode(ring: Ring) -> List<u8> {
+  claim holds(result, ring)
+
   var bytes = List<u8>()
   bytes.put_le16(u16(ring.size()))
   bytes.push(u8(ring.driver.wrap))
   bytes.push(u8(ring.device.wrap))
   bytes.put_le16(ring.driver.next)
   bytes.put_le16(ring.device.next)
-  for descriptor in ring.descriptors { put_descriptor(edit bytes, descriptor) }
+  for index, descriptor in ring.descriptors {
+    invariant bytes.size == 8 + 16 * index and holds_header(bytes, ring)
+    invariant every i in 0..index { holds_descriptor(bytes, 8 + 16 * i, ring.descriptors[i]) }
+
+    put_descriptor(edit bytes, descriptor)
+  }
+
   bytes
+}
+
+// Whether these bytes are this ring, in the layout that's described at the top of the file.
+pub spec fn holds(bytes: [u8], ring: Ring) -> Bool {
+  bytes.size == 8 + 16 * ring.descriptors.size
+    and holds_header(bytes, ring)
+    and every i in 0..ring.descriptors.size {
+      holds_descriptor(bytes, 8 + 16 * i, ring.descriptors[i])
+    }
+}
+
+spec fn holds_header(bytes: [u8], ring: Ring) -> Bool {
+  bytes.size >= 8
+    and bytes.load_le16(0) == ring.descriptors.size
+    and bytes[2] == Int(ring.driver.wrap)
+    and bytes[3] == Int(ring.device.wrap)
+    and bytes.load_le16(4) == ring.driver.next
+    and bytes.load_le16(6) == ring.device.next
+}
+
+spec fn holds_descriptor(bytes: [u8], at: Int, descriptor: Descriptor) -> Bool {
+  0 <= at <= bytes.size - 16
+    and bytes.load_le64(at) == descriptor.address
+    and bytes.load_le32(at + 8) == descriptor.length
+    and bytes.load_le16(at + 12) == descriptor.id
+    and bytes.load_le16(at + 14) == descriptor.flags
 }
 
 fn length_for(ring_size: u16) -> Size { header_bytes + descriptor_bytes * Int(ring_size) }
@@ -85,6 +131,9 @@ fn descriptor_at(bytes: [u8], at: Size) -> Descriptor {
 }
 
 fn put_descriptor(edit bytes: List<u8>, descriptor: Descriptor) {
+  claim bytes.size == old bytes.size + 16 and bytes[..old bytes.size] == old bytes
+  claim holds_descriptor(bytes, old bytes.size, descriptor)
+
   bytes.put_le64(descriptor.address)
   bytes.put_le32(descriptor.length)
   bytes.put_le16(descriptor.id)
