@@ -6,6 +6,8 @@
 //   desc 0 addr 0x0000000000001000 len 1500 id 2 flags write avail used
 import ./ring { Descriptor, Flag, Position }
 
+part proofs/entry
+
 pub type Entry =
   | size(u16)
   | driver(Position)
@@ -38,16 +40,30 @@ BadLine is Shown {
   }
 }
 
-pub fn format(entry: Entry) -> Text { words_of(entry).join(" ") }
+pub fn format(entry: Entry) -> Text {
+  claim is_line_for(result.bytes, entry)
+
+  words = words_of(entry)
+  proof joined_words_split(words)
+  words.join(" ")
+}
 
 // Returns none for a line that's blank or only a comment.
 pub fn parse(line: Str) -> Entry? fails BadLine {
+  claim every entry: Entry {
+    if is_line_for(line.bytes, entry) { succeeds and result == entry }
+  }
+
+  claim if line.starts_with("#") { succeeds and result is none }
+
   (content, _) = line.cut('#')
   words = content.words().list()
   if words.is_empty() { none } else { parse_words(words) }
 }
 
 fn words_of(entry: Entry) -> List<Text> {
+  claim spells(result, entry) and every word in result { is_word(word) }
+
   match entry {
     :size(size) => ["size", "{size}"]
     :driver(position) => ["driver", "wrap", "{Int(position.wrap)}", "next", "{position.next}"]
@@ -71,8 +87,14 @@ fn words_of(entry: Entry) -> List<Text> {
 }
 
 fn flag_names(descriptor: Descriptor) -> List<Text> {
+  claim flags_named(result) == descriptor.flags and every name in result { is_word(name) }
+
   var names = List<Text>()
-  for flag in Flag.all {
+  for bit, flag in Flag.all {
+    invariant flags_named(names) == low_bits(descriptor.flags, bit)
+    invariant every name in names { is_word(name) }
+
+    proof next_flag(descriptor, bit)
     if descriptor.has(flag) { names.push(flag.name) }
   }
 
@@ -81,6 +103,9 @@ fn flag_names(descriptor: Descriptor) -> List<Text> {
 
 fn parse_words(words: [Str]) -> Entry fails BadLine {
   require words.size > 0
+  claim every entry: Entry {
+    if spells(words, entry) { succeeds and result == entry }
+  }
 
   match words {
     ["size", size] => :size(u16(parse_number("size", size, 0xffff)))
@@ -109,6 +134,7 @@ fn parse_position(wrap: Str, next: Str) -> Position fails BadLine {
 // Reads a decimal number, or a hexadecimal one after 0x.
 fn parse_number(field: Str, word: Str, largest: u64) -> u64 fails BadLine {
   claim if succeeds { result <= largest }
+  claim if number_in(word) is some(value) and value <= largest { succeeds and result == value }
 
   number = if word.strip_prefix("0x") is some(digits) {
     digits.bytes.parse_digits_u64(16)
@@ -121,8 +147,12 @@ fn parse_number(field: Str, word: Str, largest: u64) -> u64 fails BadLine {
 }
 
 fn parse_flags(names: [Str]) -> u16 fails BadLine {
+  claim if flags_named(names) is some(named) { succeeds and result == named }
+
   var flags = u16(0)
-  for name in names {
+  for at, name in names {
+    invariant flags_named(names[..at]) == flags
+
     flag = Flag.from_name(name) else fail :unknown_flag(name)
     flags |= flag.mask()
   }

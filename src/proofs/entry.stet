@@ -1,0 +1,90 @@
+// What `format` promises about a line, which is all that `parse` needs to read it back.
+part of entry
+
+pub spec fn is_line_for(line: [u8], entry: Entry) -> Bool {
+  is_plain(line) and spells(line.word_list(), entry)
+}
+
+// Whether the text is printable ASCII with no comment.
+pub spec fn is_plain(text: [u8]) -> Bool {
+  every c in text { ' ' <= c <= '~' and c != '#' }
+}
+
+spec fn is_word(word: [u8]) -> Bool {
+  word.size > 0 and every c in word { '#' < c <= '~' }
+}
+
+spec fn spells(words: [[u8]], entry: Entry) -> Bool {
+  match entry {
+    :size(size) => words.size == 2 and words[0] == "size" and is_number(words[1], size)
+    :driver(position) => spells_position(words, position) and words[0] == "driver"
+    :device(position) => spells_position(words, position) and words[0] == "device"
+    :descriptor(index, descriptor) => words.size >= 9
+      and words[0] == "desc"
+      and is_number(words[1], index)
+      and words[2] == "addr"
+      and is_number(words[3], descriptor.address)
+      and words[4] == "len"
+      and is_number(words[5], descriptor.length)
+      and words[6] == "id"
+      and is_number(words[7], descriptor.id)
+      and words[8] == "flags"
+      and flags_named(words[9..]) == descriptor.flags
+  }
+}
+
+spec fn spells_position(words: [[u8]], position: Position) -> Bool {
+  words.size == 5
+    and words[1] == "wrap"
+    and is_number(words[2], Int(position.wrap))
+    and words[3] == "next"
+    and is_number(words[4], position.next)
+}
+
+spec fn is_number(word: [u8], value: Int) -> Bool { number_in(word) == value }
+
+spec fn number_in(word: [u8]) -> Int? {
+  if word.size >= 2 and word[0] == '0' and word[1] == 'x' {
+    digits_in(word[2..], 16)
+  } else {
+    digits_in(word, 10)
+  }
+}
+
+spec fn digits_in(digits: [u8], radix: Int) -> Int? {
+  if digits.size > 0 and every c in digits { digit_of(c) < radix } {
+    value_of_digits(digits, radix)
+  } else {
+    none
+  }
+}
+
+spec fn flags_named(names: [[u8]]) -> u16? {
+  claim (result is not none) == every name in names { flag_named(name) is not none }
+
+  last = names.last() else return 0
+  (try flags_named(names[..names.size - 1])) | (try flag_named(last)).mask()
+}
+
+spec fn flag_named(name: [u8]) -> Flag? { Flag.all.first_where(flag => flag.name.bytes == name) }
+
+proof fn joined_words_split(words: [[u8]]) {
+  require every word in words { is_word(word) }
+  claim words.join(" ").word_list() == words and is_plain(words.join(" "))
+}
+
+spec fn low_bits(flags: u16, count: Int) -> u16 {
+  if 0 <= count < 16 { flags & ((u16(1) << count) - 1) } else { flags }
+}
+
+proof fn next_flag(descriptor: Descriptor, bit: Int) {
+  require 0 <= bit < 16
+
+  spec flag = Flag.all[bit]
+  spec done = low_bits(descriptor.flags, bit)
+  claim flag_named(flag.name.bytes) == flag and is_word(flag.name.bytes) by { cases bit }
+  claim low_bits(descriptor.flags, bit + 1)
+      == if descriptor.has(flag) { done | flag.mask() } else { done } by {
+    cases bit
+  }
+}
