@@ -2,6 +2,8 @@
 import ./entry { BadLine, Entry, Keyword }
 import ./ring { Descriptor, Ring }
 
+part proofs/ring_text
+
 // Everything that's wrong with a text.
 pub data Unreadable { mistakes: List<Mistake> }
 
@@ -42,24 +44,80 @@ data Located { line: Size, entry: Entry }
 
 // Each line of `comment` goes above the ring, after a #.
 pub fn format(ring: Ring, comment: Str) -> Text {
-  var text = ""
-  for line in comment.lines() { text.add("# {line}\n") }
-  for item in entries_of(ring) { text.add("{entry.format(item)}\n") }
-  text
+  claim are_lines_for(result.bytes.line_list(), ring) and not result.starts_with("\u{feff}")
+
+  comments = comment.lines().map(line => comment_line(line))
+  lines = comments + entry_lines(ring)
+  proof ended_lines_split(lines)
+  end_lines(lines)
 }
 
 // Reports every line that can't be read. If they all can, it reports where they don't make a ring.
-pub fn parse(text: Str) -> Ring fails Unreadable { assemble(parse_lines(text.lines())) }
+pub fn parse(text: Str) -> Ring fails Unreadable {
+  claim every ring: Ring {
+    if are_lines_for(text.bytes.line_list(), ring) and not text.starts_with("\u{feff}") {
+      succeeds and result == ring
+    }
+  }
 
-fn entries_of(ring: Ring) -> List<Entry> {
-  var entries: List<Entry> = [:size(u16(ring.size())), :driver(ring.driver), :device(ring.device)]
-  for index, descriptor in ring.descriptors { entries.push(:descriptor(u16(index), descriptor)) }
-  entries
+  assemble(parse_lines(text.lines()))
+}
+
+fn comment_line(line: Str) -> Text {
+  content = line.trim_end()
+  if content.is_empty() { "#" } else { "# {content}" }
+}
+
+fn entry_lines(ring: Ring) -> List<Text> {
+  claim result.size == 3 + ring.size()
+  claim every i in 0..result.size { entry.is_line_for(result[i].bytes, entry_at(ring, i)) }
+
+  var lines: List<Text> = [
+    entry.format(:size(u16(ring.size()))),
+    entry.format(:driver(ring.driver)),
+    entry.format(:device(ring.device)),
+  ]
+
+  for index, descriptor in ring.descriptors {
+    invariant lines.size == 3 + index
+    invariant every i in 0..lines.size { entry.is_line_for(lines[i].bytes, entry_at(ring, i)) }
+
+    lines.push(entry.format(:descriptor(u16(index), descriptor)))
+  }
+
+  lines
+}
+
+fn end_lines(lines: [Text]) -> Text {
+  claim result.bytes == ended_lines(lines)
+
+  var text = ""
+  for at, line in lines {
+    invariant text.bytes == ended_lines(lines[..at])
+
+    text.add("{line}\n")
+  }
+
+  text
 }
 
 fn parse_lines(lines: [Str]) -> List<Located> fails Unreadable {
+  claim every ring: Ring {
+    if are_lines_for(lines, ring) {
+      succeeds and result.size == 3 + ring.size() and are_first_entries(result, ring)
+    }
+  }
+
   var entries = List<Located>(), mistakes = List<Mistake>()
   for line, content in lines {
+    invariant every ring: Ring {
+      if are_lines_for(lines, ring) {
+        mistakes.size == 0
+          and entries.size == max(line - comment_count(lines, ring), 0)
+          and are_first_entries(entries, ring)
+      }
+    }
+
     parsed = entry.parse(content) catch reason {
       mistakes.push(Mistake { line, problem: :bad_line(reason) })
       continue
@@ -73,6 +131,12 @@ fn parse_lines(lines: [Str]) -> List<Located> fails Unreadable {
 }
 
 fn assemble(entries: [Located]) -> Ring fails Unreadable {
+  claim every ring: Ring {
+    if entries.size == 3 + ring.size() and are_first_entries(entries, ring) {
+      succeeds and result == ring
+    }
+  }
+
   some(:size(size)) = entries.get(0)?.entry else fail missing(:size, entries, 0)
   some(:driver(driver)) = entries.get(1)?.entry else fail missing(:driver, entries, 1)
   some(:device(device)) = entries.get(2)?.entry else fail missing(:device, entries, 2)
@@ -100,8 +164,24 @@ fn collect_descriptors(
   ring_size: u16,
   edit mistakes: List<Mistake>,
 ) -> List<Descriptor> {
+  claim if mistakes.size == 0 {
+    old mistakes.size == 0 and every descriptor in result { descriptor.id < ring_size }
+  }
+
+  claim if old mistakes.size == 0 and are_in_order(entries, ring_size) {
+    mistakes.size == 0 and are_collected(result, entries)
+  }
+
   var descriptors = List<Descriptor>(), expected = 0
-  for located in entries {
+  for at, located in entries {
+    invariant if mistakes.size == 0 {
+      old mistakes.size == 0 and every descriptor in descriptors { descriptor.id < ring_size }
+    }
+
+    invariant if old mistakes.size == 0 and are_in_order(entries, ring_size) {
+      mistakes.size == 0 and expected == at and are_collected(descriptors, entries[..at])
+    }
+
     :descriptor(index, descriptor) = located.entry else {
       mistakes.push(located.mistake(:expected(:desc)))
       continue
