@@ -8,6 +8,8 @@ import ./ring { Descriptor, Flag, Position }
 
 part proofs/entry
 
+must not panic
+
 pub type Entry =
   | size(u16)
   | driver(Position)

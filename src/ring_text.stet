@@ -4,6 +4,8 @@ import ./ring { Descriptor, Ring }
 
 part proofs/ring_text
 
+must not panic
+
 // Everything that's wrong with a text.
 pub data Unreadable { mistakes: List<Mistake> }
 

@@ -8,6 +8,8 @@ import ./ring { Descriptor, Position, Ring }
 
 part proofs/snapshot
 
+must not panic
+
 const header_bytes = 8
 const descriptor_bytes = 16
 

@@ -9,6 +9,8 @@ import ./ring { Descriptor, Position, Ring }
 
 part proofs/validation
 
+must not panic
+
 pub data Contradiction {
   index: Size,
   avail: Bool,
