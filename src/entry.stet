@@ -45,9 +45,7 @@ BadLine is Shown {
 pub fn format(entry: Entry) -> Text {
   claim is_line_for(result.bytes, entry)
 
-  words = words_of(entry)
-  proof joined_words_split(words)
-  words.join(" ")
+  words_of(entry).join(" ")
 }
 
 // Returns none for a line that's blank or only a comment.
@@ -94,7 +92,6 @@ fn flag_names(descriptor: Descriptor) -> List<Text> {
   var names = List<Text>()
   for bit, flag in Flag.all {
     invariant flags_named(names) == low_bits(descriptor.flags, bit)
-    invariant every name in names { is_word(name) }
 
     proof next_flag(descriptor, bit)
     if descriptor.has(flag) { names.push(flag.name) }

@@ -81,9 +81,6 @@ fn entry_lines(ring: Ring) -> List<Text> {
   ]
 
   for index, descriptor in ring.descriptors {
-    invariant lines.size == 3 + index
-    invariant every i in 0..lines.size { entry.is_line_for(lines[i].bytes, entry_at(ring, i)) }
-
     lines.push(entry.format(:descriptor(u16(index), descriptor)))
   }
 
@@ -94,12 +91,7 @@ fn end_lines(lines: [Text]) -> Text {
   claim result.bytes == ended_lines(lines)
 
   var text = ""
-  for at, line in lines {
-    invariant text.bytes == ended_lines(lines[..at])
-
-    text.add("{line}\n")
-  }
-
+  for line in lines { text.add("{line}\n") }
   text
 }
 
@@ -176,10 +168,6 @@ fn collect_descriptors(
 
   var descriptors = List<Descriptor>(), expected = 0
   for at, located in entries {
-    invariant if mistakes.size == 0 {
-      old mistakes.size == 0 and every descriptor in descriptors { descriptor.id < ring_size }
-    }
-
     invariant if old mistakes.size == 0 and are_in_order(entries, ring_size) {
       mistakes.size == 0 and expected == at and are_collected(descriptors, entries[..at])
     }

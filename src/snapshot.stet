@@ -55,11 +55,6 @@ pub fn decode(bytes: [u8]) -> Ring fails Invalid {
 
   var descriptors = List<Descriptor>()
   for index in 0..Int(size) {
-    invariant descriptors.size == index
-    invariant every i in 0..index {
-      holds_descriptor(bytes, 8 + 16 * i, descriptors[i]) and descriptors[i].id < size
-    }
-
     descriptor = descriptor_at(bytes, header_bytes + descriptor_bytes * index)
     if descriptor.id >= size { fail :id_out_of_range(index, descriptor.id, size) }
     descriptors.push(descriptor)

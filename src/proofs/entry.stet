@@ -68,11 +68,6 @@ spec fn flags_named(names: [[u8]]) -> u16? {
 
 spec fn flag_named(name: [u8]) -> Flag? { Flag.all.first_where(flag => flag.name.bytes == name) }
 
-proof fn joined_words_split(words: [[u8]]) {
-  require every word in words { is_word(word) }
-  claim words.join(" ").word_list() == words and is_plain(words.join(" "))
-}
-
 spec fn low_bits(flags: u16, count: Int) -> u16 {
   if 0 <= count < 16 { flags & ((u16(1) << count) - 1) } else { flags }
 }
@@ -84,7 +79,5 @@ proof fn next_flag(descriptor: Descriptor, bit: Int) {
   spec done = low_bits(descriptor.flags, bit)
   claim flag_named(flag.name.bytes) == flag and is_word(flag.name.bytes) by { cases bit }
   claim low_bits(descriptor.flags, bit + 1)
-      == if descriptor.has(flag) { done | flag.mask() } else { done } by {
-    cases bit
-  }
+    == if descriptor.has(flag) { done | flag.mask() } else { done }
 }

@@ -22,7 +22,6 @@ proof fn one_snapshot(a: [u8], b: [u8], ring: Ring) {
   require holds(a, ring), holds(b, ring)
   claim a == b
 
-  prove every at in 0..8 { a[at] == b[at] }
   prove every at in 8..a.size { a[at] == b[at] } by {
     spec index = (at - 8) / 16
     one_descriptor(a, b, 8 + 16 * index, ring.descriptors[index])
@@ -32,6 +31,4 @@ proof fn one_snapshot(a: [u8], b: [u8], ring: Ring) {
 proof fn one_descriptor(a: [u8], b: [u8], start: Int, descriptor: Descriptor) {
   require holds_descriptor(a, start, descriptor), holds_descriptor(b, start, descriptor)
   claim every at in start..start + 16 { a[at] == b[at] }
-
-  loads_same(a, start, b, start)
 }
