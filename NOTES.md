@@ -19,3 +19,19 @@
 4. Every index and buffer id in an accepted snapshot is below the ring size.
 5. Text that can't be read is never saved as a snapshot. It comes back to me with its errors.
 6. My snapshot is never left half written, and my edits are never thrown away unless I ask.
+
+## Other rules that a user would notice
+- The ring size is from 1 to 65,535, and needn't be a power of two.
+- A snapshot with an index or a buffer id outside the ring is refused before the editor opens.
+- If the device is ahead of the driver, or more than a whole ring behind, the report says so, and
+  only the avail bits are checked.
+- The text's lines go in a fixed order: size, driver, device, and the descriptors from 0. To resize
+  the ring, change the size and add or delete descriptors to match.
+- Numbers are decimal, or hexadecimal after `0x`. Names are in lower case, and `#` starts a comment.
+- Flag bits that virtio doesn't define are kept, and go by number, as in `bit3`.
+- Lines that can't be read are reported first. Ranges and order are checked once they all can be.
+- A line that starts with `#!` is taken for an error mark, and is removed.
+- There's no default editor: VISUAL or EDITOR has to be set.
+- An unchanged snapshot isn't rewritten in place. A file that `-o` names is written either way.
+- If the snapshot changed on disk while the editor was open, it isn't overwritten.
+- Kept text goes in the temporary folder, and only its owner can read it.
