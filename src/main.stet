@@ -5,7 +5,9 @@
 import cli
 import file_changes
 import io
+import sockets
 import system
+import tasks
 import ./editing
 import ./ring { Ring }
 import ./snapshot
@@ -25,6 +27,9 @@ table Exit     | code: u8 {
   bad_input    | 2
   not_saved    | 3
 }
+
+// After a signal, the editor gets a second to rescue its work, and keeping the text gets five.
+const grace_period = 10s
 
 fn save(path: Path, out: Path?, original: [u8], edited: [u8]) {
   if out is some(other) and not io.is_same_file(other, path) {
@@ -47,7 +52,7 @@ fn report_error(exit: Exit, message: Str) -> u8 {
 
 fn report_not_saved(session: editing.Session, message: Str) -> u8 {
   code = report_error(:not_saved, message)
-  draft = session.keep_draft() catch e {
+  draft = as_cleanup(() => session.keep_draft()) catch e {
     return report_error(:not_saved, "couldn't keep your text: {e}")
   }
 
@@ -55,8 +60,7 @@ fn report_not_saved(session: editing.Session, message: Str) -> u8 {
   code
 }
 
-fn main() -> u8 {
-  options = cli.read<Options>("ringedit") catch e { return cli.report(e) }
+fn edit_snapshot(options: Options) -> u8 {
   path = options.file.path()
   original = io.read(path, max_bytes: snapshot.max_bytes) catch e {
     return report_error(:bad_input, "{e}")
@@ -72,7 +76,8 @@ fn main() -> u8 {
       for mistake in mistakes { io.print_error("ringedit: {mistake}") }
     }
 
-    return report_not_saved(session, "nothing was saved: {e}")
+    reason = if tasks.is_canceled() { "interrupted" } else { "{e}" }
+    return report_not_saved(session, "nothing was saved: {reason}")
   }
 
   save(path, options.out?.path(), original, snapshot.encode(edited)) catch e {
@@ -81,4 +86,14 @@ fn main() -> u8 {
   }
 
   print_verdict(edited).code
+}
+
+fn main() -> u8 {
+  options = cli.read<Options>("ringedit") catch e { return cli.report(e) }
+
+  // A signal, or a closed pipe, cancels the edit, which then keeps the user's text.
+  (code, received) =
+    sockets.until_signal([:hup, :term, :int, :quit], grace_period, () => edit_snapshot(options))
+  if received is some(signal) { Signals.exit_with_signal(signal) }
+  code
 }

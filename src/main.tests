@@ -1,7 +1,8 @@
 // These tests run the real main on a simulated machine, with a scripted editor.
 import tasks
+import unix
 import server/scenarios {
-  CommandResult, read_file, read_file_bytes, run_command, start_command, write_file,
+  CommandResult, main_host, read_file, read_file_bytes, run_command, start_command, write_file,
 }
 import ./samples { sample_bytes, sample_text }
 
@@ -73,6 +74,20 @@ fn seen() -> Text { read_file("seen") else panic("the editor was opened") }
 fn draft_of(outcome: CommandResult) -> Text {
   (_, some(path)) = outcome.stderr.cut_text("your text is in ") else panic("no draft was named")
   read_file(path.trim()) else panic("the draft is missing")
+}
+
+fn temporary_files() -> List<Text> {
+  paths = main_host().edit_disk(disk => disk.files.keys())
+  paths.filter(path => path.starts_with("/tmp/") and path != "/tmp/other")
+}
+
+// Sends a signal while the editor is at a "wait" step, and returns how the command ended.
+fn run_until_signal(signal: unix.SignalKind) -> CommandResult {
+  command = start_command("ring.bin")
+  scenarios.wait(1s)
+  command.signal(signal)
+  exit_code = command.wait_for_exit(20s) else panic("the command is still running")
+  CommandResult { exit_code, stdout: command.stdout(), stderr: command.stderr() }
 }
 
 fn refused(exit_code: Int, message: Str) -> CommandResult {
@@ -210,5 +225,30 @@ test "of two edits at once, the later doesn't overwrite the earlier" with scenar
     expect run_command("ring.bin").exit_code == 1
     expect slow.wait_for_exit(2m) == 3
     expect read_file_bytes("ring.bin") == marked_used_bytes()
+  })
+}
+
+test "a signal keeps the changes, from the open editor or from the one before" with scenarios {
+  signal = each(unix.SignalKind.hup, :term)
+  script = each<List<Str>>(
+    ["len 64>len 65;wait"],
+    ["len 64>len 65;size>sise", "wait"],
+    ["size>sise", "len 64>len 65;wait"],
+  )
+  with_editor(script, () => {
+    outcome = run_until_signal(signal)
+    expect outcome.exit_code == signal.exit_code() and outcome.stdout == ""
+    expect outcome.stderr.starts_with("ringedit: nothing was saved: interrupted\n")
+    expect draft_of(outcome).contains("len 65")
+    expect temporary_files().all(path => outcome.stderr.contains("{path}\n"))
+    expect read_file_bytes("ring.bin") == sample_bytes()
+  })
+}
+
+test "a signal before any change leaves no file behind" with scenarios {
+  signal = each(unix.SignalKind.hup, :term)
+  with_editor(["wait"], () => {
+    expect run_until_signal(signal) == refused(signal.exit_code(), "nothing was saved: interrupted")
+    expect temporary_files().is_empty()
   })
 }

@@ -1,0 +1,109 @@
+#!/usr/bin/env python3
+"""Interrupts the built program, $PROGRAM, and looks for the user's changes afterward."""
+import fcntl
+import os
+import pty
+import signal
+import struct
+import subprocess
+import tempfile
+import termios
+import time
+from pathlib import Path
+
+ORIGINAL = struct.pack("<HBBHH", 2, 1, 1, 0, 0) + bytes(32)
+
+# Pieces of an editor, which is a shell script.
+CHANGE = """sed -i 's/len 0/len 77/' "$1"\n"""
+SPOIL_ONCE = """grep -q sise "$1" || exec sed -i 's/^size/sise/' "$1"\n"""
+STAY_OPEN = "touch ready; exec sleep 60\n"
+
+
+def start(editor, *options, **how):
+    """Starts the program in a new folder, and in a process group of its own."""
+    os.chdir(tempfile.mkdtemp(dir=TOP))
+    os.mkdir("drafts")
+    Path("ring.bin").write_bytes(ORIGINAL)
+    Path("editor.sh").write_text(editor)
+    return subprocess.Popen(
+        [os.environ["PROGRAM"], "ring.bin", *options],
+        env={**os.environ, "VISUAL": "exec sh editor.sh", "TMPDIR": os.path.abspath("drafts")},
+        start_new_session=True,
+        text=True,
+        **{"stderr": subprocess.PIPE, **how},
+    )
+
+
+def wait_until_ready():
+    deadline = time.monotonic() + 30
+    while not Path("ready").exists():
+        assert time.monotonic() < deadline, "the editor didn't start"
+        time.sleep(0.01)
+
+
+def ended_by(number, program):
+    """Returns what the program printed to standard error."""
+    _, errors = program.communicate(timeout=30)
+    assert program.returncode == -number, (program.returncode, errors)
+    assert Path("ring.bin").read_bytes() == ORIGINAL
+    return errors
+
+
+def only_draft():
+    [draft] = Path("drafts").iterdir()
+    assert "len 77" in draft.read_text()
+    return draft.absolute()
+
+
+TOP = os.getcwd()
+
+# Under nohup, the program would inherit an ignored hangup.
+signal.signal(signal.SIGHUP, signal.SIG_DFL)
+
+for number in signal.SIGHUP, signal.SIGTERM:
+    # The signal goes to the program alone, or to the editor too.
+    for send in os.kill, os.killpg:
+        # The change is in the open editor's file, or was made before the editor was reopened.
+        for editor in CHANGE + STAY_OPEN, CHANGE + SPOIL_ONCE + STAY_OPEN:
+            program = start(editor)
+            wait_until_ready()
+            send(program.pid, number)
+            errors = ended_by(number, program)
+            assert errors.endswith(f"your text is in {only_draft()}\n"), errors
+
+        program = start(STAY_OPEN)
+        wait_until_ready()
+        send(program.pid, number)
+        assert ended_by(number, program).startswith("ringedit: nothing was saved: ")
+        assert not os.listdir("drafts")
+
+# The terminal's window is closed, so that nothing can be printed any more.
+window, terminal = pty.openpty()
+program = start(
+    CHANGE + SPOIL_ONCE + STAY_OPEN,
+    stdin=terminal,
+    stdout=terminal,
+    stderr=terminal,
+    preexec_fn=lambda: fcntl.ioctl(0, termios.TIOCSCTTY, 0),
+)
+wait_until_ready()
+os.close(window)
+ended_by(signal.SIGHUP, program)
+only_draft()
+
+# Ctrl-C belongs to the editor while that's open, and the edit goes on.
+program = start("trap '' INT; kill -INT 0\n" + CHANGE, stdout=subprocess.DEVNULL)
+assert program.wait(timeout=30) == 0
+assert Path("ring.bin").read_bytes()[16] == 77
+
+# Nobody reads the verdict that follows a failed save, as after `| head`.
+reader, writer = os.pipe()
+os.close(reader)
+program = start(CHANGE, "-o", "missing/out.bin", stdout=writer)
+program.communicate(timeout=30)
+only_draft()
+
+# Nor does anybody read the errors that the user gave up on.
+program = start(CHANGE + SPOIL_ONCE, stderr=writer)
+program.wait(timeout=30)
+only_draft()
