@@ -1,4 +1,5 @@
 // These tests run the real main on a simulated machine, with a scripted editor.
+import file_details
 import tasks
 import unix
 import server/scenarios {
@@ -70,10 +71,19 @@ fn with_editor(script: [Str], scene: fn()) {
 
 fn seen() -> Text { read_file("seen") else panic("the editor was opened") }
 
-// Returns what's in the file that a command said it kept the user's text in.
-fn draft_of(outcome: CommandResult) -> Text {
+// Returns the file that a command said it kept the user's text in.
+fn draft_path(outcome: CommandResult) -> Text {
   (_, some(path)) = outcome.stderr.cut_text("your text is in ") else panic("no draft was named")
-  read_file(path.trim()) else panic("the draft is missing")
+  path.trim()
+}
+
+fn draft_of(outcome: CommandResult) -> Text {
+  read_file(draft_path(outcome)) else panic("the draft is missing")
+}
+
+fn details_of(path: Str) -> unix.Metadata {
+  found = main_host().run_function(() => file_details.metadata(system.any_path(path), follow: true))
+  found else panic("the file exists")
 }
 
 fn temporary_files() -> List<Text> {
@@ -101,6 +111,17 @@ test "an unchanged text gives back the same bytes" with scenarios {
     expect read_file_bytes("ring.bin") == sample_bytes()
     expect run_command("ring.bin -o out.bin") == CommandResult { stdout: all_clear }
     expect read_file_bytes("out.bin") == sample_bytes()
+  })
+}
+
+test "a snapshot whose ring is unchanged isn't rewritten in place" with scenarios {
+  with_editor([each("", "len 64>len 0x40")], () => {
+    before = details_of("ring.bin")
+    scenarios.wait(1m)
+    expect run_command(each("ring.bin", "ring.bin -o ring.bin", "ring.bin -o ./ring.bin"))
+      == CommandResult { stdout: all_clear }
+    after = details_of("ring.bin")
+    expect after.is_same_file(before) and after.modified == before.modified
   })
 }
 
@@ -197,6 +218,15 @@ test "changes are kept if the editor fails, at once or when it's reopened" with 
     outcome = run_command("ring.bin")
     expect outcome.exit_code == 3 and draft_of(outcome).contains("len 65")
     expect read_file_bytes("ring.bin") == sample_bytes()
+  })
+}
+
+test "only its owner can read the kept text, and nothing else is left behind" with scenarios {
+  // The program writes the file after the user gives up, and the editor wrote it if it failed.
+  with_editor(each<List<Str>>(["size>sise", ""], ["len 64>len 65;abort"]), () => {
+    path = draft_path(run_command("ring.bin"))
+    expect details_of(path).mode == 0o600
+    expect temporary_files() == [path]
   })
 }
 

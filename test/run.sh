@@ -21,6 +21,7 @@ expect_text() {
 mkdir drafts
 export TMPDIR="$PWD/drafts"
 unset VISUAL
+umask 0  # The kept text has to be private whatever this is.
 
 # A new ring of two descriptors.
 { printf '\2\0\1\1\0\0\0\0'; head -c 32 /dev/zero; } > ring.bin
@@ -28,6 +29,14 @@ cp ring.bin original.bin
 
 expect_exit 0 env EDITOR=true "$PROGRAM" ring.bin -o same.bin
 cmp original.bin same.bin
+
+# An unchanged snapshot isn't rewritten, even if -o names it by a link.
+ln -s ring.bin link.bin
+touch -t 200101010000 ring.bin
+before=$(ls -il ring.bin)
+expect_exit 0 env EDITOR=true "$PROGRAM" ring.bin
+expect_exit 0 env EDITOR=true "$PROGRAM" ring.bin -o link.bin
+test "$(ls -il ring.bin)" = "$before"
 
 # This editor misspells a flag, and corrects it when it's shown the error.
 cat > editor.sh <<'END'
@@ -45,6 +54,8 @@ cp original.bin ring.bin
 expect_exit 3 env EDITOR="cp bad.txt" "$PROGRAM" ring.bin
 cmp original.bin ring.bin
 cmp bad.txt drafts/ringedit-*.txt
+ls -l drafts/ringedit-*.txt > listing
+expect_text listing '-rw-------'
 
 expect_exit 2 "$PROGRAM" missing
 expect_text err 'no such file or folder'
