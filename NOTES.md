@@ -36,4 +36,6 @@
 - If the snapshot changed on disk while the editor was open, it isn't overwritten.
 - A hangup or a termination signal closes the editor and saves no snapshot. The text that the editor
   last saved is kept, and the run ends by that signal. Ctrl-C belongs to the editor while it's open.
-- Kept text goes in the temporary folder, and only its owner can read it.
+- Kept text goes in the temporary folder, and only its owner can read it. If it can't be written
+  there, it's printed to standard error.
+- If a reopened editor saves a change and then fails, both that text and the one before are kept.

@@ -31,10 +31,16 @@ Stopped is Shown {
 }
 
 // Remembers the user's changes, so that they can be kept if the snapshot isn't saved.
-pub type Session { opening: Text, draft: Draft = :unchanged }
+pub type Session {
+  opening: Text,
 
-// `left` is the editor's own file, which holds a change that was saved before the editor failed.
-type Draft = unchanged | changed(Text) | left(Path)
+  // The text that the editor last returned, unless that was unchanged or emptied.
+  pub readonly draft: Text? = none,
+
+  // The editor's own file, if it saved a change and then failed. That may have been cut short, so
+  // it doesn't replace the draft.
+  pub readonly left_file: Path? = none,
+}
 
 pub fn Session.new(ring: Ring) -> Session { Session { opening: opening_text(ring) } }
 
@@ -51,31 +57,25 @@ pub fn Session.run(edit self) -> Ring fails Stopped | io.Error {
   }
 }
 
-// Puts the user's latest text in a file and returns its path, or returns none if there's no change.
-pub fn Session.keep_draft(self) -> Path? fails io.Error {
-  match @draft {
-    :unchanged => none
-    :left(path) => path
-    :changed(text) => {
-      path: Path = "{io.temp_folder()}/ringedit-{codec.hex(Random.bytes(8))}.txt"
-      io.save_private(path, text)
-      path
-    }
-  }
+// Puts a draft in a new file, and returns its path.
+pub fn keep_draft(draft: Str) -> Path fails io.Error {
+  path: Path = "{io.temp_folder()}/ringedit-{codec.hex(Random.bytes(8))}.txt"
+  io.save_private(path, draft)
+  path
 }
 
 fn Session.run_editor(edit self, shown: Str) -> Text fails Stopped | io.Error {
   match user.any_editor(shown, io.temp_folder(), ".txt") {
     :saved(edited) => {
       text = error_marks.remove(edited)
-      @draft = if text.is_blank() or text == @opening { :unchanged } else { :changed(text) }
+      @draft = if text.is_blank() or text == @opening { none } else { text }
       if text.is_blank() { fail Stopped.canceled }
       text
     }
     :no_editor => fail Stopped.no_editor
     :failed(status) => fail Stopped.editor_failed(status)
     :draft_left(path, status) => {
-      @draft = :left(path)
+      @left_file = path
       fail Stopped.editor_failed(status)
     }
   }

@@ -52,12 +52,23 @@ fn report_error(exit: Exit, message: Str) -> u8 {
 
 fn report_not_saved(session: editing.Session, message: Str) -> u8 {
   code = report_error(:not_saved, message)
-  draft = as_cleanup(() => session.keep_draft()) catch e {
-    return report_error(:not_saved, "couldn't keep your text: {e}")
+  if session.draft is some(draft) {
+    keep_or_print(draft, if session.left_file is none { "your text" } else { "your earlier text" })
   }
 
-  if draft is some(path) { io.print_error("ringedit: your text is in {path}") }
+  if session.left_file is some(path) { io.print_error("ringedit: your text is in {path}") }
   code
+}
+
+// A full disk that stopped the save may stop this too, and the draft is the only copy.
+fn keep_or_print(draft: Str, description: Str) {
+  path = as_cleanup(() => editing.keep_draft(draft)) catch e {
+    _ = report_error(:not_saved, "couldn't keep {description} in a file, so it's below: {e}")
+    io.print_error(draft.trim_suffix("\n"))
+    return
+  }
+
+  io.print_error("ringedit: {description} is in {path}")
 }
 
 fn edit_snapshot(options: Options) -> u8 {

@@ -44,6 +44,10 @@ fn play_script() -> u8 {
       ("clear", none) => text = ""
       ("wait", none) => _ = tasks.sleep(1m)
       ("abort", none) => return 1
+      ("rest", none) => {  // It waits, and quits without saving again.
+        _ = tasks.sleep(1m)
+        return 0
+      }
       else => {}
     }
 
@@ -217,6 +221,27 @@ test "changes are kept if the editor fails, at once or when it's reopened" with 
   with_editor(script, () => {
     outcome = run_command("ring.bin")
     expect outcome.exit_code == 3 and draft_of(outcome).contains("len 65")
+    expect read_file_bytes("ring.bin") == sample_bytes()
+  })
+}
+
+test "earlier changes are kept if the editor empties its file and then fails" with scenarios {
+  with_editor(["len 64>len 65;size>sise", "clear;abort"], () => {
+    outcome = run_command("ring.bin")
+    expect outcome.exit_code == 3
+    expect temporary_files().any(
+      path => outcome.stderr.contains("{path}\n") and scenarios.holds(read_file(path), "len 65")
+    )
+  })
+}
+
+test "if the disk is too full to keep the text, it's printed" with scenarios {
+  with_editor(["len 64>len 65;rest"], () => {
+    command = start_command("ring.bin")
+    scenarios.wait(1s)
+    scenarios.set_disk_fault(:full)
+    expect command.wait_for_exit(2m) == 3
+    expect command.stderr().ends_with(sample_text.replace("len 64", "len 65"))
     expect read_file_bytes("ring.bin") == sample_bytes()
   })
 }
