@@ -7,7 +7,7 @@
 // all zeros with both counters at 1, and so looks like one that was fully used in the lap before.
 import ./ring { Descriptor, Position, Ring }
 
-part proofs/validation
+part proofs/validation, proofs/report
 
 must not panic
 
@@ -34,6 +34,7 @@ pub fn validate(ring: Ring) -> Verdict {
     }
   }
 
+  claim if result.contradiction is some(found) { is_true_of(found, ring) }
   claim result.is_device_ahead == (backlog(ring) > ring.size())
 
   Verdict { contradiction: first_contradiction(ring), is_device_ahead: is_device_ahead(ring) }
@@ -42,19 +43,36 @@ pub fn validate(ring: Ring) -> Verdict {
 // The rule, in terms of distances and virtio's own masks.
 pub spec fn contradicts(ring: Ring, index: Int) -> Bool {
   if not 0 <= index < ring.descriptors.size { return false }
-  flags = ring.descriptors[index].flags
-  avail = (flags & 0x0080) != 0
-  used = (flags & 0x8000) != 0
+  descriptor = ring.descriptors[index]
+  wrap = wrap_when_written(ring, index)
+  avail_of(descriptor) != wrap or (awaits_device(ring, index) and used_of(descriptor) == wrap)
+}
 
-  // The driver wrote this descriptor `age` steps ago, and has wrapped since if that's before
-  // index 0.
-  age = ring.descriptors.size - steps_from_driver(ring, index)
-  wrap_then = ring.driver.wrap != (age > ring.driver.next)
-  if age <= backlog(ring) <= ring.descriptors.size {
-    avail != wrap_then or used == wrap_then
-  } else {
-    avail != wrap_then
-  }
+// Whether all that `found` says about its descriptor is so.
+pub spec fn is_true_of(found: Contradiction, ring: Ring) -> Bool {
+  found.index < ring.descriptors.size
+    and found.avail == avail_of(ring.descriptors[found.index])
+    and found.used == used_of(ring.descriptors[found.index])
+    and found.driver_wrap == ring.driver.wrap
+    and found.is_in_this_lap == (wrap_when_written(ring, found.index) == ring.driver.wrap)
+    and found.is_pending == awaits_device(ring, found.index)
+}
+
+spec fn avail_of(descriptor: Descriptor) -> Bool { (descriptor.flags & 0x0080) != 0 }
+spec fn used_of(descriptor: Descriptor) -> Bool { (descriptor.flags & 0x8000) != 0 }
+
+// How many steps ago the driver wrote this descriptor.
+spec fn age(ring: Ring, index: Int) -> Int {
+  ring.descriptors.size - steps_from_driver(ring, index)
+}
+
+// The driver has wrapped since then if that many steps back is before index 0.
+spec fn wrap_when_written(ring: Ring, index: Int) -> Bool {
+  ring.driver.wrap != (age(ring, index) > ring.driver.next)
+}
+
+spec fn awaits_device(ring: Ring, index: Int) -> Bool {
+  age(ring, index) <= backlog(ring) <= ring.descriptors.size
 }
 
 pub spec fn has_no_contradiction(ring: Ring) -> Bool {
@@ -93,7 +111,7 @@ fn first_contradiction(ring: Ring) -> Contradiction? {
 fn contradiction_at(ring: Ring, index: Size) -> Contradiction? {
   require index < ring.size()
   claim (result is not none) == contradicts(ring, index)
-  claim if result is some(found) { found.index == index }
+  claim if result is some(found) { found.index == index and is_true_of(found, ring) }
 
   descriptor = ring.descriptors[index]
   suspect = Contradiction {
