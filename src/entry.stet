@@ -50,6 +50,15 @@ pub fn format(entry: Entry) -> Text {
 
 // Returns none for a line that's blank or only a comment.
 pub fn parse(line: Str) -> Entry? fails BadLine {
+  claim if succeeds {
+    if result is some(entry) { says(line.bytes, entry) } else { says_nothing(line.bytes) }
+  }
+
+  claim every entry: Entry {
+    if says(line.bytes, entry) { succeeds and result == entry }
+  }
+
+  claim if says_nothing(line.bytes) { succeeds and result is none }
   claim every entry: Entry {
     if is_line_for(line.bytes, entry) { succeeds and result == entry }
   }
@@ -102,6 +111,7 @@ fn flag_names(descriptor: Descriptor) -> List<Text> {
 
 fn parse_words(words: [Str]) -> Entry fails BadLine {
   require words.size > 0
+  claim if succeeds { spells(words, result) }
   claim every entry: Entry {
     if spells(words, entry) { succeeds and result == entry }
   }
@@ -132,7 +142,7 @@ fn parse_position(wrap: Str, next: Str) -> Position fails BadLine {
 
 // Reads a decimal number, or a hexadecimal one after 0x.
 fn parse_number(field: Str, word: Str, largest: u64) -> u64 fails BadLine {
-  claim if succeeds { result <= largest }
+  claim if succeeds { result <= largest and is_number(word, result) }
   claim if number_in(word) is some(value) and value <= largest { succeeds and result == value }
 
   number = if word.strip_prefix("0x") is some(digits) {
@@ -146,7 +156,7 @@ fn parse_number(field: Str, word: Str, largest: u64) -> u64 fails BadLine {
 }
 
 fn parse_flags(names: [Str]) -> u16 fails BadLine {
-  claim if flags_named(names) is some(named) { succeeds and result == named }
+  claim if flags_named(names) is some(named) { succeeds and result == named } else { fails }
 
   var flags = u16(0)
   for at, name in names {

@@ -1,6 +1,27 @@
-// What `format` promises about a line, which is all that `parse` needs to read it back.
+// What a line means, whether the program or the user wrote it.
 part of entry
 
+// The flags' names stand for virtio's bits, and `bitN` for bit N.
+pub proof fn flags_are_virtios() {
+  claim Flag.next.mask() == 0x0001
+    and Flag.write.mask() == 0x0002
+    and Flag.indirect.mask() == 0x0004
+  claim Flag.avail.mask() == 0x0080 and Flag.used.mask() == 0x8000
+  claim Flag.all.size == 16
+  claim every bit in 0..16 {
+    bit is 0 | 1 | 2 | 7 | 15
+      or (Flag.all[bit].name == "bit{bit}" and Flag.all[bit].mask() == 1 << bit)
+  }
+}
+
+// Whether the words before any comment spell this entry, with none left over.
+pub spec fn says(line: [u8], entry: Entry) -> Bool { spells(words_before_comment(line), entry) }
+
+pub spec fn says_nothing(line: [u8]) -> Bool { words_before_comment(line).size == 0 }
+
+spec fn words_before_comment(line: [u8]) -> [[u8]] { line[..line.find_or_end('#')].word_list() }
+
+// What `format` promises about a line.
 pub spec fn is_line_for(line: [u8], entry: Entry) -> Bool {
   is_plain(line) and spells(line.word_list(), entry)
 }
