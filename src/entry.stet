@@ -59,11 +59,6 @@ pub fn parse(line: Str) -> Entry? fails BadLine {
   }
 
   claim if says_nothing(line.bytes) { succeeds and result is none }
-  claim every entry: Entry {
-    if is_line_for(line.bytes, entry) { succeeds and result == entry }
-  }
-
-  claim if line.starts_with("#") { succeeds and result is none }
 
   (content, _) = line.cut('#')
   words = content.words().list()

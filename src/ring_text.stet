@@ -7,7 +7,7 @@ part proofs/ring_text
 must not panic
 
 // Everything that's wrong with a text.
-pub data Unreadable { mistakes: List<Mistake> }
+pub data Unreadable { mistakes: List<Mistake> } where mistakes.size > 0
 
 // `line` counts from 0, and is none if the mistake is that the text ends too soon.
 pub data Mistake { line: Size?, problem: Problem }
@@ -56,10 +56,9 @@ pub fn format(ring: Ring, comment: Str) -> Text {
 
 // Reports every line that can't be read. If they all can, it reports where they don't make a ring.
 pub fn parse(text: Str) -> Ring fails Unreadable {
+  claim if succeeds { describe(text.lines(), result) }
   claim every ring: Ring {
-    if are_lines_for(text.bytes.line_list(), ring) and not text.starts_with("\u{feff}") {
-      succeeds and result == ring
-    }
+    if describe(text.lines(), ring) { succeeds and result == ring }
   }
 
   assemble(parse_lines(text.lines()))
@@ -96,22 +95,19 @@ fn end_lines(lines: [Text]) -> Text {
 }
 
 fn parse_lines(lines: [Str]) -> List<Located> fails Unreadable {
+  claim if succeeds { are_read_from(result, saying_lines(lines)) }
   claim every ring: Ring {
-    if are_lines_for(lines, ring) {
-      succeeds and result.size == 3 + ring.size() and are_first_entries(result, ring)
-    }
+    if describe(lines, ring) { succeeds and are_first_entries(result, ring) }
   }
 
   var entries = List<Located>(), mistakes = List<Mistake>()
   for line, content in lines {
+    invariant if mistakes.size == 0 { are_read_from(entries, saying_lines(lines[..line])) }
     invariant every ring: Ring {
-      if are_lines_for(lines, ring) {
-        mistakes.size == 0
-          and entries.size == max(line - comment_count(lines, ring), 0)
-          and are_first_entries(entries, ring)
-      }
+      if describe(lines, ring) { mistakes.size == 0 and are_first_entries(entries, ring) }
     }
 
+    proof next_saying_line(lines, line)
     parsed = entry.parse(content) catch reason {
       mistakes.push(Mistake { line, problem: :bad_line(reason) })
       continue
@@ -125,6 +121,10 @@ fn parse_lines(lines: [Str]) -> List<Located> fails Unreadable {
 }
 
 fn assemble(entries: [Located]) -> Ring fails Unreadable {
+  claim if succeeds {
+    entries.size == 3 + result.size() and are_first_entries(entries, result)
+  }
+
   claim every ring: Ring {
     if entries.size == 3 + ring.size() and are_first_entries(entries, ring) {
       succeeds and result == ring
@@ -159,7 +159,10 @@ fn collect_descriptors(
   edit mistakes: List<Mistake>,
 ) -> List<Descriptor> {
   claim if mistakes.size == 0 {
-    old mistakes.size == 0 and every descriptor in result { descriptor.id < ring_size }
+    old mistakes.size == 0
+      and are_in_order(entries, ring_size)
+      and are_collected(result, entries)
+      and every descriptor in result { descriptor.id < ring_size }
   }
 
   claim if old mistakes.size == 0 and are_in_order(entries, ring_size) {
@@ -168,6 +171,12 @@ fn collect_descriptors(
 
   var descriptors = List<Descriptor>(), expected = 0
   for at, located in entries {
+    invariant if mistakes.size == 0 {
+      expected == at
+        and are_in_order(entries[..at], ring_size)
+        and are_collected(descriptors, entries[..at])
+    }
+
     invariant if old mistakes.size == 0 and are_in_order(entries, ring_size) {
       mistakes.size == 0 and expected == at and are_collected(descriptors, entries[..at])
     }

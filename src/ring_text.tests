@@ -38,6 +38,12 @@ test "a ring can be resized" {
     == sample_ring().descriptors + [Descriptor { address: 1, length: 2, id: 3, flags: 1 }]
 }
 
+test "comments and blank lines may go anywhere" (parts: RingParts, comment: Text) {
+  remark = comment.replace("\n", " ")
+  text = format(parts.ring(), "").replace("\n", " #{remark}\n \t\n#{remark}\n")
+  expect parse(text) == parts.ring()
+}
+
 test "every unreadable line is reported" {
   expect mistakes_in("\n" + sample_text.replace("len 64", "len x").replace("size", "sise")) == [
     "1: a line starts with size, driver, device or desc, and not `sise`",
@@ -58,6 +64,8 @@ test "a missing, repeated or misplaced line is reported" {
   expect mistakes_in("") == ["end: expected a line of the form `size N`"]
   expect mistakes_in(sample_text.replace("driver", "#"))
     == ["2: expected a line of the form `driver wrap 0|1 next N`"]
+  expect mistakes_in(sample_text.replace("device", "driver"))
+    == ["2: expected a line of the form `device wrap 0|1 next N`"]
   expect mistakes_in(sample_text + "size 3")
     == ["6: expected a line of the form `desc N addr N len N id N flags NAME...`"]
   expect mistakes_in(sample_text.replace("desc 0", "#")) == [

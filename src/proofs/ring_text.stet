@@ -1,10 +1,12 @@
-// A text that wasn't changed gives back the ring, and the snapshot, that it came from.
+// What a text means, and that one that wasn't changed gives back the snapshot that it came from.
 part of ring_text
 
 import ../snapshot
 
 pub proof fn parsing_undoes_formatting(ring: Ring, comment: Str) {
   claim parse(format(ring, comment)) == ring
+
+  written_lines_describe(format(ring, comment).lines(), ring)
 }
 
 pub proof fn unchanged_text_gives_original_bytes(bytes: [u8], comment: Str) {
@@ -13,6 +15,47 @@ pub proof fn unchanged_text_gives_original_bytes(bytes: [u8], comment: Str) {
   }
 
   snapshot.encoding_undoes_decoding(bytes)
+  if snapshot.decode(bytes) returns ring { parsing_undoes_formatting(ring, comment) }
+}
+
+// Whether the lines, apart from those that are blank or only a comment, say the ring's size, its
+// driver, its device and each of its descriptors, in that order, and nothing else.
+pub spec fn describe(lines: [[u8]], ring: Ring) -> Bool {
+  saying = saying_lines(lines)
+  saying.size == 3 + ring.descriptors.size
+    and every i in 0..saying.size { entry.says(saying[i], entry_at(ring, i)) }
+}
+
+spec fn saying_lines(lines: [[u8]]) -> [[u8]] { lines.filter(line => not entry.says_nothing(line)) }
+
+spec fn are_read_from(entries: [Located], lines: [[u8]]) -> Bool {
+  entries.size == lines.size and every i in 0..lines.size { entry.says(lines[i], entries[i].entry) }
+}
+
+proof fn next_saying_line(lines: [[u8]], at: Int) {
+  require 0 <= at < lines.size
+
+  spec before = saying_lines(lines[..at])
+  claim saying_lines(lines[..at + 1])
+    == if entry.says_nothing(lines[at]) { before } else { before + [lines[at]] }
+  claim if not entry.says_nothing(lines[at]) { saying_lines(lines).get(before.size) == lines[at] }
+
+  prove saying_lines(lines) == saying_lines(lines[..at + 1]) + saying_lines(lines[at + 1..])
+}
+
+pub proof fn written_lines_describe(lines: [[u8]], ring: Ring) {
+  require are_lines_for(lines, ring)
+  claim describe(lines, ring)
+
+  spec comments = comment_count(lines, ring)
+  prove every i in 0..comments { entry.says_nothing(lines[i]) }
+  prove every i in comments..lines.size {
+    entry.says(lines[i], entry_at(ring, i - comments)) and not entry.says_nothing(lines[i])
+  }
+
+  prove saying_lines(lines[..comments]) == []
+  prove saying_lines(lines[comments..]) == lines[comments..]
+  prove saying_lines(lines) == lines[comments..]
 }
 
 // Whether the lines are some comments, and then one for each of the ring's entries.
