@@ -1,6 +1,10 @@
 // Shows a text's mistakes in the text itself, as comments that can be told from the user's own.
 import ./ring_text { Mistake }
 
+part proofs/error_marks
+
+must not panic
+
 const mark = "#!"
 
 // Puts a summary at the top, and each mistake below its line.
@@ -21,8 +25,14 @@ pub fn add(text: Str, mistakes: [Mistake]) -> Text {
 // It also drops byte order marks, and ends every line with a plain LF, so that two texts that
 // differ only in how an editor saved them come out equal.
 pub fn remove(text: Str) -> Text {
+  claim result.bytes == ring_text.ended_lines(unmarked(lines_of(text)))
+
+  proof no_byte_order_mark_is_left(text)
   var plain = ""
-  for line in text.replace("\u{feff}", "").lines() {
+  for at, line in text.replace("\u{feff}", "").lines() {
+    invariant plain.bytes == ring_text.ended_lines(unmarked(lines_of(text)[..at]))
+
+    proof next_line(lines_of(text), at)
     if not line.starts_with(mark) { plain.add("{line.trim_end_chars("\r")}\n") }
   }
 

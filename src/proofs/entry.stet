@@ -102,3 +102,36 @@ proof fn next_flag(descriptor: Descriptor, bit: Int) {
   claim low_bits(descriptor.flags, bit + 1)
     == if descriptor.has(flag) { done | flag.mask() } else { done }
 }
+
+pub proof fn trailing_returns_are_ignored(line: [u8]) {
+  spec trimmed = line.trim_end_chars("\r")
+  claim says_nothing(trimmed) == says_nothing(line)
+  claim every entry: Entry { says(trimmed, entry) == says(line, entry) }
+
+  if trimmed.has('#') {
+    prove line[..line.find_or_end('#')] == trimmed[..trimmed.find_or_end('#')]
+  } else {
+    prove line[..line.find_or_end('#')] == line
+    prove trimmed[..trimmed.find_or_end('#')] == trimmed
+    words_ignore_returns(line, trimmed.size)
+  }
+
+  prove words_before_comment(trimmed) == words_before_comment(line)
+}
+
+proof fn words_ignore_returns(line: [u8], size: Int) {
+  require 0 <= size <= line.size, every at in size..line.size { line[at] == '\r' }
+  decreases size
+  claim line[..size].word_list() == line.word_list()
+
+  spec start = line.word_start(0)
+  if start < line.size {
+    prove start < size and line[..size].word_start(0) == start
+    spec end = line.word_end(start + 1)
+    prove end <= size and line[..size].word_end(start + 1) == end
+    words_ignore_returns(line[end..], size - end)
+    prove line[end..][..size - end] == line[..size][end..]
+  } else {
+    prove line[..size].word_start(0) == size
+  }
+}

@@ -26,7 +26,9 @@ pub spec fn describe(lines: [[u8]], ring: Ring) -> Bool {
     and every i in 0..saying.size { entry.says(saying[i], entry_at(ring, i)) }
 }
 
-spec fn saying_lines(lines: [[u8]]) -> [[u8]] { lines.filter(line => not entry.says_nothing(line)) }
+pub spec fn saying_lines(lines: [[u8]]) -> [[u8]] {
+  lines.filter(line => not entry.says_nothing(line))
+}
 
 spec fn are_read_from(entries: [Located], lines: [[u8]]) -> Bool {
   entries.size == lines.size and every i in 0..lines.size { entry.says(lines[i], entries[i].entry) }
@@ -98,9 +100,9 @@ spec fn are_collected(descriptors: [Descriptor], entries: [Located]) -> Bool {
   }
 }
 
-spec fn ended_lines(lines: [[u8]]) -> [u8] { lines.flat_map(line => line + ['\n']) }
+pub spec fn ended_lines(lines: [[u8]]) -> [u8] { lines.flat_map(line => line + ['\n']) }
 
-proof fn ended_lines_split(lines: [[u8]]) {
+pub proof fn ended_lines_split(lines: [[u8]]) {
   require every line in lines { not line.has('\n') and not line.ends_with("\r") }
   claim ended_lines(lines).line_list() == lines
   claim if lines.size > 0 { ended_lines(lines).starts_with(lines[0] + ['\n']) }
