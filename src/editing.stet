@@ -8,6 +8,8 @@ import ./ring { Ring }
 import ./ring_text { Mistake }
 import ./validation
 
+part proofs/editing
+
 const instructions = """
   Change the ring, then save and quit. To cancel, delete all of this text.
   Numbers are decimal, or hexadecimal after 0x. A flag is set if it's listed.
@@ -82,6 +84,12 @@ fn Session.run_editor(edit self, shown: Str) -> Text fails Stopped | io.Error {
 }
 
 fn opening_text(ring: Ring) -> Text {
+  claim means(result, ring)
+
   verdict = validation.validate(ring).lines().join("\n")
-  ring_text.format(ring, "{instructions}\n\nBefore your changes:\n{verdict}\n")
+  comment = "{instructions}\n\nBefore your changes:\n{verdict}\n"
+  prove every c in verdict.bytes { c < 128 }
+  prove every c in comment.bytes { c < 128 }
+  proof written_text_means(ring, comment)
+  ring_text.format(ring, comment)
 }

@@ -47,10 +47,24 @@ data Located { line: Size, entry: Entry }
 // Each line of `comment` goes above the ring, after a #.
 pub fn format(ring: Ring, comment: Str) -> Text {
   claim are_lines_for(result.bytes.line_list(), ring) and not result.starts_with("\u{feff}")
+  claim if is_ascii(comment) { is_ascii(result) }
 
+  proof lines_are_ascii(comment)
   comments = comment.lines().map(line => comment_line(line))
+  prove if is_ascii(comment) {
+    every line in comment.lines() { is_ascii(line) }
+  }
+
+  prove if is_ascii(comment) {
+    every line in comments { is_ascii(line) }
+  }
+
   lines = comments + entry_lines(ring)
   proof ended_lines_split(lines)
+  prove if is_ascii(comment) {
+    every line in lines { is_ascii(line) }
+  }
+
   end_lines(lines)
 }
 

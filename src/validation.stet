@@ -154,6 +154,10 @@ fn is_device_ahead(ring: Ring) -> Bool {
 
 // Returns the report for the user.
 pub fn Verdict.lines(self) -> List<Text> {
+  claim every line in result {
+    every c in line.bytes { c < 128 }
+  }
+
   var lines: List<Text> = if @contradiction is some(found) {
     found.lines()
   } else {

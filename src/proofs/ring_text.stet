@@ -112,3 +112,17 @@ pub proof fn ended_lines_split(lines: [[u8]]) {
     prove ended_lines(lines) == lines[0] + ['\n'] + ended_lines(lines[1..])
   }
 }
+
+pub spec fn is_ascii(text: [u8]) -> Bool {
+  every c in text { c < 128 }
+}
+
+proof fn lines_are_ascii(text: [u8]) {
+  decreases text.size
+  claim if is_ascii(text) {
+    every line in text.line_list() { is_ascii(line) }
+  }
+
+  spec end = text.find_or_end('\n')
+  if end < text.size { lines_are_ascii(text[end + 1..]) }
+}

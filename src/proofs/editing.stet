@@ -1,0 +1,30 @@
+// The text's whole trip: from a snapshot to the editor, and back through the removal of marks.
+part of editing
+
+import ../snapshot
+
+pub proof fn unchanged_text_gives_original_bytes(bytes: [u8]) {
+  claim if snapshot.decode(bytes) returns ring {
+    snapshot.encode(ring_text.parse(error_marks.remove(opening_text(ring)))) == bytes
+  }
+
+  snapshot.encoding_undoes_decoding(bytes)
+  if snapshot.decode(bytes) returns ring {
+    error_marks.removing_keeps_the_meaning(opening_text(ring), ring)
+  }
+}
+
+// Whether a text, just as the editor saved it, describes this ring.
+pub spec fn means(text: [u8], ring: Ring) -> Bool {
+  ring_text.describe(error_marks.lines_of(text), ring)
+}
+
+proof fn written_text_means(ring: Ring, comment: Str) {
+  require ring_text.is_ascii(comment)
+  claim means(ring_text.format(ring, comment), ring)
+
+  spec text = ring_text.format(ring, comment)
+  prove text.bytes.find_bytes("\u{feff}") is none
+  prove text.bytes.replace("\u{feff}", "") == text.bytes
+  ring_text.written_lines_describe(text.bytes.line_list(), ring)
+}
