@@ -48,8 +48,21 @@ pub fn Session.new(ring: Ring) -> Session { Session { opening: opening_text(ring
 
 // Reopens the editor until the text can be read, or the user leaves its errors as they are.
 pub fn Session.run(edit self) -> Ring fails Stopped | io.Error {
+  // The result is what the user last saved, and a text that describes a ring is never turned down.
+  claim if succeeds {
+    last user.any_editor returned :saved(saved) and means(saved, result)
+  }
+
+  claim every ring: Ring {
+    if last user.any_editor returned :saved(saved) and means(saved, ring) {
+      succeeds and result == ring
+    }
+  }
+
   var text = @run_editor(@opening)
   loop {
+    invariant last user.any_editor returned :saved(saved) and mean_the_same(saved, text)
+
     return ring_text.parse(text) catch e {
       corrected = @run_editor(error_marks.add(text, e.mistakes))
       if corrected == text { fail Stopped.gave_up(e.mistakes) }
@@ -67,9 +80,18 @@ pub fn keep_draft(draft: Str) -> Path fails io.Error {
 }
 
 fn Session.run_editor(edit self, shown: Str) -> Text fails Stopped | io.Error {
+  claim if succeeds {
+    last user.any_editor returned :saved(saved) and mean_the_same(saved, result)
+  }
+
+  claim every ring: Ring {
+    if last user.any_editor returned :saved(saved) and means(saved, ring) { succeeds }
+  }
+
   match user.any_editor(shown, io.temp_folder(), ".txt") {
     :saved(edited) => {
       text = error_marks.remove(edited)
+      proof unmarked_text_means_the_same(edited, text)
       @draft = if text.is_blank() or text == @opening { none } else { text }
       if text.is_blank() { fail Stopped.canceled }
       text

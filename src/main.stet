@@ -8,10 +8,42 @@ import io
 import sockets
 import system
 import tasks
+import user
 import ./editing
 import ./ring { Ring }
+import ./ring_text
 import ./snapshot
 import ./validation
+
+// The editor is first shown the ring that was read from the snapshot.
+claim before snapshot.decode(decoded) { last io.read returned bytes and decoded == bytes }
+
+claim before user.any_editor(shown, _, _) {
+  user.any_editor called or (last snapshot.decode returned ring and editing.means(shown, ring))
+}
+
+// Only the ring that the user's last text describes is saved, so never a text that can't be read.
+claim before save(_, _, _, edited) {
+  last user.any_editor returned :saved(text)
+    and snapshot.decode(edited) returns ring
+    and editing.means(text, ring)
+}
+
+// If that text still describes the ring that was read, the bytes are the original ones.
+claim before save(_, _, original, edited) {
+  last snapshot.decode(bytes) returned ring
+    and original == bytes
+    and last user.any_editor returned :saved(text)
+    and if editing.means(text, ring) { edited == original }
+}
+
+// The report is about the ring that the last text describes.
+claim before print_verdict(ring) {
+  last user.any_editor returned :saved(text) and editing.means(text, ring)
+}
+
+// No other code writes a file.
+claim never uses files except [files.read, save, editing.keep_draft, user.any_editor]
 
 // Opens a packed-ring snapshot in your editor, saves your changes, and checks the ring.
 data Options {
@@ -32,6 +64,14 @@ table Exit     | code: u8 {
 const grace_period = 10s
 
 fn save(path: Path, out: Path?, original: [u8], edited: [u8]) {
+  claim if out is none and edited == original {
+    file_changes.Snapshot.replace_if_unchanged never called and io.save_or_print never called
+  }
+
+  claim before file_changes.Snapshot.replace_if_unchanged(expected, target, bytes) {
+    expected.bytes == original and target == path and bytes == edited
+  }
+
   if out is some(other) and not io.is_same_file(other, path) {
     io.save_or_print(other, add => add(edited))
   } else if edited != original {
@@ -41,6 +81,10 @@ fn save(path: Path, out: Path?, original: [u8], edited: [u8]) {
 }
 
 fn print_verdict(ring: Ring) -> Exit {
+  claim result
+    == if validation.validate(ring).is_consistent() { Exit.consistent } else { :inconsistent }
+  claim io.printed() == ring_text.ended_lines(validation.validate(ring).lines())
+
   verdict = validation.validate(ring)
   for line in verdict.lines() { Console.print(line) }
   if verdict.is_consistent() { :consistent } else { :inconsistent }
@@ -91,6 +135,7 @@ fn edit_snapshot(options: Options) -> u8 {
     return report_not_saved(session, "nothing was saved: {reason}")
   }
 
+  proof snapshot.encoding_undoes_decoding(original)
   save(path, options.out?.path(), original, snapshot.encode(edited)) catch e {
     _ = print_verdict(edited)
     return report_not_saved(session, "couldn't save: {e}")

@@ -28,3 +28,29 @@ proof fn written_text_means(ring: Ring, comment: Str) {
   prove text.bytes.replace("\u{feff}", "") == text.bytes
   ring_text.written_lines_describe(text.bytes.line_list(), ring)
 }
+
+spec fn mean_the_same(saved: [u8], unmarked: Str) -> Bool {
+  every ring: Ring {
+    means(saved, ring) == ring_text.describe(unmarked.lines(), ring)
+  }
+}
+
+proof fn unmarked_text_means_the_same(saved: Str, unmarked: Str) {
+  require error_marks.remove(saved) returns _, error_marks.remove(saved) == unmarked
+  claim mean_the_same(saved, unmarked)
+  claim every ring: Ring {
+    if means(saved, ring) { not unmarked.is_blank() }
+  }
+
+  prove every ring: Ring {
+    means(saved, ring) == ring_text.describe(unmarked.lines(), ring)
+  } by {
+    error_marks.removing_keeps_the_meaning(saved, ring)
+  }
+
+  prove every ring: Ring {
+    if ring_text.describe(unmarked.lines(), ring) { not unmarked.is_blank() }
+  } by {
+    ring_text.description_is_not_blank(unmarked, ring)
+  }
+}

@@ -135,3 +135,12 @@ proof fn words_ignore_returns(line: [u8], size: Int) {
     prove line[..size].word_start(0) == size
   }
 }
+
+pub proof fn size_line_has_an_s(line: [u8], size: u16) {
+  require says(line, :size(size))
+  claim line.has('s')
+
+  spec content = line[..line.find_or_end('#')]
+  prove content.word_list()[0][0] == 's'
+  prove content[content.word_start(0)] == 's'
+}

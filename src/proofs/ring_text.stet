@@ -21,6 +21,8 @@ pub proof fn unchanged_text_gives_original_bytes(bytes: [u8], comment: Str) {
 // Whether the lines, apart from those that are blank or only a comment, say the ring's size, its
 // driver, its device and each of its descriptors, in that order, and nothing else.
 pub spec fn describe(lines: [[u8]], ring: Ring) -> Bool {
+  opaque
+
   saying = saying_lines(lines)
   saying.size == 3 + ring.descriptors.size
     and every i in 0..saying.size { entry.says(saying[i], entry_at(ring, i)) }
@@ -125,4 +127,29 @@ proof fn lines_are_ascii(text: [u8]) {
 
   spec end = text.find_or_end('\n')
   if end < text.size { lines_are_ascii(text[end + 1..]) }
+}
+
+// It has the s of "size".
+pub proof fn description_is_not_blank(text: Str, ring: Ring) {
+  require describe(text.lines(), ring)
+  claim not text.is_blank()
+
+  spec line = saying_lines(text.lines())[0]
+  prove entry.says(line, entry_at(ring, 0))
+  prove line.has('s') by { entry.size_line_has_an_s(line, u16(ring.size())) }
+  prove text.lines().any(one => one.bytes.has('s'))
+  prove text.bytes.line_list().any(one => one.has('s'))
+  lines_have_no_other_bytes(text, 's')
+  spec at = text.bytes.find_or_end('s')
+  utf8_chars_cut(text, at)
+  prove utf8_chars(text.bytes[at..])[0] == 's'
+  prove utf8_chars(text)[utf8_chars(text.bytes[..at]).size] == 's'
+}
+
+proof fn lines_have_no_other_bytes(text: [u8], byte: u8) {
+  decreases text.size
+  claim text.has(byte) or every line in text.line_list() { not line.has(byte) }
+
+  spec end = text.find_or_end('\n')
+  if end < text.size { lines_have_no_other_bytes(text[end + 1..], byte) }
 }
