@@ -34,8 +34,8 @@
 - There's no default editor: VISUAL or EDITOR has to be set.
 - An unchanged snapshot isn't rewritten in place. A file that `-o` names is written either way.
 - If the snapshot changed on disk while the editor was open, it isn't overwritten.
-- A hangup or a termination signal closes the editor and saves no snapshot. The text that the editor
-  last saved is kept, and the run ends by that signal. Ctrl-C belongs to the editor while it's open.
+- A hangup or a termination signal closes the editor, or stops the save. The text that the editor
+  last saved is kept, and the run ends by that signal. So does Ctrl-C, once the editor has closed.
 - Kept text goes in the temporary folder, and only its owner can read it. If it can't be written
   there, it's printed to standard error.
 - If a reopened editor saves a change and then fails, both that text and the one before are kept.

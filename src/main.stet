@@ -3,6 +3,7 @@
 // Opens a snapshot of a packed descriptor ring as text in the user's editor, saves the result, and
 // names the first descriptor that contradicts the driver's wrap counter.
 import cli
+import exec
 import file_changes
 import io
 import sockets
@@ -65,7 +66,7 @@ const grace_period = 10s
 
 fn save(path: Path, out: Path?, original: [u8], edited: [u8]) {
   claim if out is none and edited == original {
-    file_changes.Snapshot.replace_if_unchanged never called and io.save_or_print never called
+    file_changes.Snapshot.replace_if_unchanged never called and exec.output_to never called
   }
 
   claim before file_changes.Snapshot.replace_if_unchanged(expected, target, bytes) {
@@ -73,7 +74,8 @@ fn save(path: Path, out: Path?, original: [u8], edited: [u8]) {
   }
 
   if out is some(other) and not io.is_same_file(other, path) {
-    io.save_or_print(other, add => add(edited))
+    // Unlike io.save_or_print, this can be stopped by a signal while it waits for a pipe's reader.
+    exec.output_to(other, add => add(edited))
   } else if edited != original {
     // A new capture may have replaced the snapshot while the editor was open.
     file_changes.Snapshot { bytes: copy original }.replace_if_unchanged(path, edited)

@@ -139,6 +139,17 @@ test "a flipped flag is saved and named, and can be flipped back" with scenarios
   })
 }
 
+test "a device that's ahead of the driver is reported, and the snapshot is still saved"
+    with scenarios {
+  with_editor(["device wrap 1>device wrap 0"], () => {
+    outcome = run_command("ring.bin")
+    expect outcome.exit_code == 1 and outcome.stdout.starts_with("{all_clear}The device is ahead")
+    var moved = sample_bytes()
+    moved[3] = 0
+    expect read_file_bytes("ring.bin") == moved
+  })
+}
+
 test "with -o, the snapshot is left as it is" with scenarios {
   with_editor(["driver wrap 1 next 2>driver wrap 1 next 1"], () => {
     outcome = run_command("ring.bin -o out.bin")
@@ -158,6 +169,23 @@ test "a missing or invalid snapshot is refused" with scenarios {
       2,
       "short.bin isn't a valid snapshot: it has 40 bytes, but a ring of size 3 takes 56",
     )
+  })
+}
+
+test "a snapshot with a counter, an index or an id out of range never reaches the editor"
+    with scenarios {
+  (at, reason) = each(
+    (2, "the driver's wrap counter is 3, and must be 0 or 1"),
+    (6, "the device's next index, 3, isn't below the ring size, 3"),
+    (36, "descriptor 1's buffer id, 3, isn't below the ring size, 3"),
+  )
+
+  with_editor([], () => {
+    var bytes = sample_bytes()
+    bytes[at] = 3
+    write_file("bad.bin", bytes)
+    expect run_command("bad.bin") == refused(2, "bad.bin isn't a valid snapshot: {reason}")
+    expect read_file("seen") is none
   })
 }
 
@@ -270,6 +298,34 @@ test "a crash or a failing disk leaves the old snapshot or the new one" with sce
     _ = simulate(() => { exit_code = run_command("ring.bin").exit_code })
     saved = read_file_bytes("ring.bin")
     expect saved == marked_used_bytes() or (saved == sample_bytes() and exit_code != 1)
+  })
+}
+
+test "a crash or a failing disk leaves the old -o file or the new one" with scenarios {
+  with_editor([mark_used], () => {
+    write_file("out.bin", "old")
+    main_host().run_function(() => {
+      io.sync("out.bin")
+      io.sync_parent("out.bin")
+    })
+
+    var exit_code: Int? = none
+    _ = simulate(() => { exit_code = run_command("ring.bin -o out.bin").exit_code })
+    saved = read_file_bytes("out.bin")
+    expect saved == marked_used_bytes() or (saved == "old".bytes and exit_code != 1)
+    expect read_file_bytes("ring.bin") == sample_bytes()
+  })
+}
+
+test "a snapshot that's replaced while the editor is open stays, and the changes are kept"
+    with scenarios {
+  with_editor(["wait;len 64>len 65"], () => {
+    command = start_command("ring.bin")
+    scenarios.wait(1s)
+    write_file("ring.bin", marked_used_bytes())
+    expect command.wait_for_exit(2m) == 3
+    expect draft_of(CommandResult { stderr: command.stderr() }).contains("len 65")
+    expect read_file_bytes("ring.bin") == marked_used_bytes()
   })
 }
 

@@ -11,7 +11,8 @@ import termios
 import time
 from pathlib import Path
 
-ORIGINAL = struct.pack("<HBBHH", 2, 1, 1, 0, 0) + bytes(32)
+# A new ring that's more than a pipe can hold.
+ORIGINAL = struct.pack("<HBBHH", 8192, 1, 1, 0, 0) + bytes(16 * 8192)
 
 # Pieces of an editor, which is a shell script.
 CHANGE = """sed -i 's/len 0/len 77/' "$1"\n"""
@@ -57,8 +58,9 @@ def only_draft():
 
 TOP = os.getcwd()
 
-# Under nohup, the program would inherit an ignored hangup.
+# Under nohup or in the background, the program would inherit these as ignored.
 signal.signal(signal.SIGHUP, signal.SIG_DFL)
+signal.signal(signal.SIGINT, signal.SIG_DFL)
 
 for number in signal.SIGHUP, signal.SIGTERM:
     # The signal goes to the program alone, or to the editor too.
@@ -95,6 +97,21 @@ only_draft()
 program = start("trap '' INT; kill -INT 0\n" + CHANGE, stdout=subprocess.DEVNULL)
 assert program.wait(timeout=30) == 0
 assert Path("ring.bin").read_bytes()[16] == 77
+
+# A signal stops a save that's waiting for a pipe to get a reader.
+os.mkfifo(f"{TOP}/pipe")
+program = start(CHANGE + "touch ready", "-o", f"{TOP}/pipe", stdout=subprocess.DEVNULL)
+wait_until_ready()
+while os.listdir("drafts"):
+    time.sleep(0.01)
+program.terminate()
+assert ended_by(signal.SIGTERM, program).endswith(f"your text is in {only_draft()}\n")
+
+# So does Ctrl-C, here while the reader takes nothing.
+program = start(CHANGE, "-o", f"{TOP}/pipe", stdout=subprocess.DEVNULL)
+with open(f"{TOP}/pipe", "rb"):
+    program.send_signal(signal.SIGINT)
+    assert ended_by(signal.SIGINT, program).endswith(f"your text is in {only_draft()}\n")
 
 # Nobody reads the verdict that follows a failed save, as after `| head`.
 reader, writer = os.pipe()
