@@ -110,8 +110,6 @@ fn opening_text(ring: Ring) -> Text {
 
   verdict = validation.validate(ring).lines().join("\n")
   comment = "{instructions}\n\nBefore your changes:\n{verdict}\n"
-  prove every c in verdict.bytes { c < 128 }
-  prove every c in comment.bytes { c < 128 }
   proof written_text_means(ring, comment)
   ring_text.format(ring, comment)
 }

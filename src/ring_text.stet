@@ -52,10 +52,6 @@ pub fn format(ring: Ring, comment: Str) -> Text {
   proof lines_are_ascii(comment)
   comments = comment.lines().map(line => comment_line(line))
   prove if is_ascii(comment) {
-    every line in comment.lines() { is_ascii(line) }
-  }
-
-  prove if is_ascii(comment) {
     every line in comments { is_ascii(line) }
   }
 
@@ -117,9 +113,6 @@ fn parse_lines(lines: [Str]) -> List<Located> fails Unreadable {
   var entries = List<Located>(), mistakes = List<Mistake>()
   for line, content in lines {
     invariant if mistakes.size == 0 { are_read_from(entries, saying_lines(lines[..line])) }
-    invariant every ring: Ring {
-      if describe(lines, ring) { mistakes.size == 0 and are_first_entries(entries, ring) }
-    }
 
     proof next_saying_line(lines, line)
     parsed = entry.parse(content) catch reason {
@@ -189,10 +182,6 @@ fn collect_descriptors(
       expected == at
         and are_in_order(entries[..at], ring_size)
         and are_collected(descriptors, entries[..at])
-    }
-
-    invariant if old mistakes.size == 0 and are_in_order(entries, ring_size) {
-      mistakes.size == 0 and expected == at and are_collected(descriptors, entries[..at])
     }
 
     :descriptor(index, descriptor) = located.entry else {

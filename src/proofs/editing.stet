@@ -25,7 +25,6 @@ proof fn written_text_means(ring: Ring, comment: Str) {
 
   spec text = ring_text.format(ring, comment)
   prove text.bytes.find_bytes("\u{feff}") is none
-  prove text.bytes.replace("\u{feff}", "") == text.bytes
   ring_text.written_lines_describe(text.bytes.line_list(), ring)
 }
 

@@ -108,15 +108,7 @@ pub proof fn trailing_returns_are_ignored(line: [u8]) {
   claim says_nothing(trimmed) == says_nothing(line)
   claim every entry: Entry { says(trimmed, entry) == says(line, entry) }
 
-  if trimmed.has('#') {
-    prove line[..line.find_or_end('#')] == trimmed[..trimmed.find_or_end('#')]
-  } else {
-    prove line[..line.find_or_end('#')] == line
-    prove trimmed[..trimmed.find_or_end('#')] == trimmed
-    words_ignore_returns(line, trimmed.size)
-  }
-
-  prove words_before_comment(trimmed) == words_before_comment(line)
+  if not trimmed.has('#') { words_ignore_returns(line, trimmed.size) }
 }
 
 proof fn words_ignore_returns(line: [u8], size: Int) {
@@ -126,21 +118,7 @@ proof fn words_ignore_returns(line: [u8], size: Int) {
 
   spec start = line.word_start(0)
   if start < line.size {
-    prove start < size and line[..size].word_start(0) == start
     spec end = line.word_end(start + 1)
-    prove end <= size and line[..size].word_end(start + 1) == end
     words_ignore_returns(line[end..], size - end)
-    prove line[end..][..size - end] == line[..size][end..]
-  } else {
-    prove line[..size].word_start(0) == size
   }
-}
-
-pub proof fn size_line_has_an_s(line: [u8], size: u16) {
-  require says(line, :size(size))
-  claim line.has('s')
-
-  spec content = line[..line.find_or_end('#')]
-  prove content.word_list()[0][0] == 's'
-  prove content[content.word_start(0)] == 's'
 }

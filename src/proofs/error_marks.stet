@@ -37,7 +37,6 @@ proof fn next_line(lines: [[u8]], at: Int) {
       before + lines[at].trim_end_chars("\r") + ['\n']
     }
 
-  prove lines[..at + 1] == lines[..at] + [lines[at]]
   prove unmarked(lines[..at + 1]) == unmarked(lines[..at]) + unmarked([lines[at]])
 }
 
@@ -45,29 +44,12 @@ proof fn removed_lines(text: Str) {
   claim remove(text).lines() == unmarked(lines_of(text))
 
   no_byte_order_mark_is_left(text)
-  lines_are_parts(text.bytes.replace("\u{feff}", ""))
   spec lines = unmarked(lines_of(text))
   prove every line in lines {
     not line.has('\n') and not line.ends_with("\r") and not line.starts_with("\u{feff}")
   }
 
   ring_text.ended_lines_split(lines)
-}
-
-proof fn lines_are_parts(text: [u8]) {
-  require not text.contains("\u{feff}")
-  decreases text.size
-  claim every line in text.line_list() { not line.has('\n') and not line.starts_with("\u{feff}") }
-
-  spec end = text.find_or_end('\n')
-  prove not appears_at(text, "\u{feff}", 0)
-  if end < text.size {
-    prove every at in 0..text.size {
-      if appears_at(text[end + 1..], "\u{feff}", at) { appears_at(text, "\u{feff}", end + 1 + at) }
-    }
-
-    lines_are_parts(text[end + 1..])
-  }
 }
 
 proof fn unmarked_say_the_same(lines: [[u8]]) {
@@ -92,18 +74,7 @@ proof fn no_byte_order_mark_is_left(text: [u8]) {
   claim not text.replace("\u{feff}", "").starts_with("\u{feff}")
 
   if text.find_bytes("\u{feff}") is some(at) {
-    utf8_match(text, "\u{feff}", at)
-    utf8_chars_cut(text, at + 3)
     no_byte_order_mark_is_left(text[at + 3..])
     utf8_replaced(text[at + 3..], "\u{feff}", "")
-    spec rest = text[at + 3..].replace("\u{feff}", "")
-    prove not is_continuation_byte(rest, 0)
-    prove text.replace("\u{feff}", "") == text[..at] + rest
-    prove every i in 0..at + rest.size + 1 { not appears_at(text[..at] + rest, "\u{feff}", i) } by {
-      prove if i + 3 <= at { not appears_at(text, "\u{feff}", i) }
-      prove not appears_at(rest, "\u{feff}", i - at)
-    }
   }
-
-  prove not appears_at(text.replace("\u{feff}", ""), "\u{feff}", 0)
 }

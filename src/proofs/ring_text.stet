@@ -43,8 +43,6 @@ proof fn next_saying_line(lines: [[u8]], at: Int) {
   claim saying_lines(lines[..at + 1])
     == if entry.says_nothing(lines[at]) { before } else { before + [lines[at]] }
   claim if not entry.says_nothing(lines[at]) { saying_lines(lines).get(before.size) == lines[at] }
-
-  prove saying_lines(lines) == saying_lines(lines[..at + 1]) + saying_lines(lines[at + 1..])
 }
 
 pub proof fn written_lines_describe(lines: [[u8]], ring: Ring) {
@@ -52,14 +50,10 @@ pub proof fn written_lines_describe(lines: [[u8]], ring: Ring) {
   claim describe(lines, ring)
 
   spec comments = comment_count(lines, ring)
-  prove every i in 0..comments { entry.says_nothing(lines[i]) }
-  prove every i in comments..lines.size {
-    entry.says(lines[i], entry_at(ring, i - comments)) and not entry.says_nothing(lines[i])
-  }
-
   prove saying_lines(lines[..comments]) == []
+
+  // Each of the other lines says its entry, so none of them is left out.
   prove saying_lines(lines[comments..]) == lines[comments..]
-  prove saying_lines(lines) == lines[comments..]
 }
 
 // Whether the lines are some comments, and then one for each of the ring's entries.
@@ -136,14 +130,8 @@ pub proof fn description_is_not_blank(text: Str, ring: Ring) {
 
   spec line = saying_lines(text.lines())[0]
   prove entry.says(line, entry_at(ring, 0))
-  prove line.has('s') by { entry.size_line_has_an_s(line, u16(ring.size())) }
-  prove text.lines().any(one => one.bytes.has('s'))
-  prove text.bytes.line_list().any(one => one.has('s'))
+  prove line.has('s')
   lines_have_no_other_bytes(text, 's')
-  spec at = text.bytes.find_or_end('s')
-  utf8_chars_cut(text, at)
-  prove utf8_chars(text.bytes[at..])[0] == 's'
-  prove utf8_chars(text)[utf8_chars(text.bytes[..at]).size] == 's'
 }
 
 proof fn lines_have_no_other_bytes(text: [u8], byte: u8) {
