@@ -28,8 +28,8 @@ Saving that prints:
     The device hasn't reached it, so it needs used=0.
 
 If the text can't be read, the editor opens again with each error marked by `#!`. Quit without a
-change to give up, or delete all the text to cancel. If you give up, or the editor or the save fails,
-your text is kept in a file, whose name is printed.
+change to give up, or delete all the text to cancel. If you give up, the editor or the save fails,
+or the run gets a hangup or a termination signal, your text is kept in a file, whose name is printed.
 
 | Exit code | Meaning |
 |-|-|
@@ -37,6 +37,8 @@ your text is kept in a file, whose name is printed.
 | 1 | A descriptor is named, or the device's position is impossible. The snapshot is still saved. |
 | 2 | The command line is wrong, or the snapshot is unreadable or invalid. |
 | 3 | The edit was canceled, or couldn't be finished or saved. |
+
+After a signal, the run ends by that signal, once your text has been kept.
 
 ## What counts as a contradiction
 - Below the driver's next index, avail must equal the driver's wrap counter. From that index on, the
@@ -56,15 +58,36 @@ Every number is little-endian. An 8-byte header is followed by one descriptor fo
 
 ## What's proved, and what's only tested
 Proved, for every input:
-- Decoding a snapshot to text, reading that text and encoding it gives the original bytes.
-- A snapshot is accepted exactly when it has the layout above, its counters are 0 or 1, and every
-  index and buffer id is below the ring size. A ring that's read from text is in range too.
-- The check finds a descriptor exactly when there's a contradiction, and it finds the first one.
-- A new ring passes the check, and still does after any correct step by the driver or the device.
-- In a ring that passes, the device's next descriptor looks available to it exactly when the driver
-  has offered it.
-- No snapshot or text can crash the decoder, the text reader or the check.
+- **The snapshot.** It's accepted exactly when it has the layout above, its counters are 0 or 1, and
+  every index and buffer id is below the ring size. A ring that's read from text is in range too.
+- **An unchanged text.** The editor first gets a text that describes the snapshot that was read.
+  Removing error marks from that text, reading it and encoding it gives the original bytes. So does
+  any other text that describes the same ring.
+- **A changed text.** It's accepted exactly when, apart from comments, blank lines and byte order
+  marks, it gives a ring's size, driver, device and descriptors in order, and nothing else. The ring
+  that comes back has just the numbers and flags that are written there, and the flags' names stand
+  for virtio's bits. Removing the error marks changes none of this. A refusal has at least one error.
+- **What's saved.** The bytes that go to be saved, and the ring that's checked, are those of the text
+  that the editor last returned. So a text that can't be read is never saved. Without `-o`, an
+  unchanged snapshot isn't written.
+- **The check.** It finds a descriptor exactly when there's a contradiction, and it finds the first.
+- **The report.** The index, wrap counter, bits, lap and pending state that it prints are that
+  descriptor's. If you set the bits as it says, any descriptor that's named next is a later one. It
+  calls the ring consistent exactly when nothing contradicts and the device's position is possible.
+- **The rule.** A new ring passes the check, and still does after any correct step by the driver or
+  the device. In a ring that passes, the device's next descriptor looks available to it exactly when
+  the driver has offered it.
+- **Crashes.** No snapshot or text can crash the decoder, the text reader, the adding and removing of
+  error marks, or the check, short of running out of memory.
 
-Only tested: the trip through the editor, including adding and removing the error marks; that a
-changed text is read as you meant it; the messages and exit codes; keeping your text; and that a
-crash, a failing disk or a second run doesn't damage the snapshot.
+The proofs start at what the library returns from the file and from the editor, and stop at the
+bytes that are handed on to be saved. These are only tested:
+- that the save happens, to the right file, and that a crash, a failing disk or a second run doesn't
+  damage it;
+- that an unchanged snapshot isn't rewritten when `-o` names the snapshot itself;
+- that a refused text is reopened with your lines intact, and which errors are marked where;
+- that your text is kept after a failure, a signal or a closed pipe, and only you can read it;
+- the other messages, and the exit codes.
+
+Nothing can keep your text after `kill -9` or a power cut. The editor's own file may then be left in
+the temporary folder.
