@@ -65,6 +65,11 @@ table Exit     | code: u8 {
 const grace_period = 10s
 
 fn save(path: Path, out: Path?, original: [u8], edited: [u8]) {
+  claim never uses files except [
+    files.read,
+    file_changes.Snapshot.replace_if_unchanged,
+    exec.output_to,
+  ]
   claim if out is none and edited == original {
     file_changes.Snapshot.replace_if_unchanged never called and exec.output_to never called
   }
