@@ -161,6 +161,15 @@ test "with -o, the snapshot is left as it is" with scenarios {
   })
 }
 
+test "-o may be a hard link to the snapshot, which is still left as it is" with scenarios {
+  with_editor([mark_used], () => {
+    main_host().run_function(() => file_details.make_hard_link("ring.bin", "out.bin"))
+    expect run_command("ring.bin -o out.bin").exit_code == 1
+    expect read_file_bytes("ring.bin") == sample_bytes()
+    expect read_file_bytes("out.bin") == marked_used_bytes()
+  })
+}
+
 test "a missing or invalid snapshot is refused" with scenarios {
   with_editor([], () => {
     expect run_command("x") == refused(2, "\"x\": no such file or folder")
