@@ -170,6 +170,44 @@ test "-o may be a hard link to the snapshot, which is still left as it is" with 
   })
 }
 
+// Names for files that all start with the sample's bytes, each with the name that it leads to.
+const names: List<(Text, Text)> = [
+  ("ring.bin", "ring.bin"),
+  ("./ring.bin", "ring.bin"),
+  ("to-ring.bin", "ring.bin"),
+  ("hard.bin", "hard.bin"),
+  ("to-hard.bin", "hard.bin"),
+  ("copy.bin", "copy.bin"),
+]
+
+fn make_names() {
+  write_file("copy.bin", sample_bytes())
+  main_host().run_function(() => {
+    file_details.make_hard_link("ring.bin", "hard.bin")
+    file_details.make_symlink("ring.bin", "to-ring.bin")
+    file_details.make_symlink("hard.bin", "to-hard.bin")
+  })
+}
+
+test "a save changes the name that it was asked to, and no other" with scenarios {
+  (input, input_leads_to) = names[each(0..names.size)]
+  (option, saved_to) = if each(true, false) {
+    (out, out_leads_to) = names[each(0..names.size)]
+    ("-o {out}", out_leads_to)
+  } else {
+    ("", input_leads_to)
+  }
+
+  with_editor([mark_used], () => {
+    make_names()
+    expect run_command("{input} {option}").exit_code == 1
+    for (name, leads_to) in names {
+      expect main_host().run_function(() => io.read(system.any_path(name)))
+        == if leads_to == saved_to { marked_used_bytes() } else { sample_bytes() }
+    }
+  })
+}
+
 test "a missing or invalid snapshot is refused" with scenarios {
   with_editor([], () => {
     expect run_command("x") == refused(2, "\"x\": no such file or folder")
