@@ -32,7 +32,9 @@
 - Lines that can't be read are reported first. Ranges and order are checked once they all can be.
 - A line that starts with `#!` is taken for an error mark, and is removed.
 - There's no default editor: VISUAL or EDITOR has to be set.
-- An unchanged snapshot isn't rewritten in place. A file that `-o` names is written either way.
+- An unchanged snapshot isn't rewritten in place. Another file that `-o` names is written either way.
+- If `-o` names the snapshot itself, or a symbolic link to it, that's an edit in place. A hard link
+  counts as another file: a save changes one name, and the others keep the old bytes.
 - If the snapshot changed on disk while the editor was open, it isn't overwritten.
 - A hangup or a termination signal closes the editor, or stops the save. The text that the editor
   last saved is kept, and the run ends by that signal. So does Ctrl-C, once the editor has closed.

@@ -78,13 +78,18 @@ fn save(path: Path, out: Path?, original: [u8], edited: [u8]) {
     expected.bytes == original and target == path and bytes == edited
   }
 
-  if out is some(other) and not io.is_same_file(other, path) {
+  if out is some(other) and not leads_to_same_name(other, path) {
     // Unlike io.save_or_print, this can be stopped by a signal while it waits for a pipe's reader.
     exec.output_to(other, add => add(edited))
   } else if edited != original {
     // A new capture may have replaced the snapshot while the editor was open.
     file_changes.Snapshot { bytes: copy original }.replace_if_unchanged(path, edited)
   }
+}
+
+// A save replaces one name, so a hard link to a file is a different place to save.
+fn leads_to_same_name(first: Path, second: Path) -> Bool {
+  io.is_same_file(first, second) and io.real_path(first) == io.real_path(second)
 }
 
 fn print_verdict(ring: Ring) -> Exit {
