@@ -57,6 +57,10 @@ cmp bad.txt drafts/ringedit-*.txt
 ls -l drafts/ringedit-*.txt > listing
 expect_text listing '-rw-------'
 
+# The editor and the report write to standard output, so a snapshot can't go there.
+expect_exit 2 env EDITOR=true "$PROGRAM" ring.bin -o /dev/stdout
+test ! -s out
+
 expect_exit 2 "$PROGRAM" missing
 expect_text err 'no such file or folder'
 
