@@ -35,6 +35,9 @@
 - An unchanged snapshot isn't rewritten in place. Another file that `-o` names is written either way.
 - If `-o` names the snapshot itself, or a symbolic link to it, that's an edit in place. A hard link
   counts as another file: a save changes one name, and the others keep the old bytes.
+- `-o` may name a pipe, as in `-o >(xxd)`. It can't be the file or pipe that standard output or
+  standard error goes to, since the editor and the report print there. That's refused before the
+  editor opens, and so is a path that can't be looked up.
 - If the snapshot changed on disk while the editor was open, it isn't overwritten.
 - A hangup or a termination signal closes the editor, or stops the save. The text that the editor
   last saved is kept, and the run ends by that signal. So does Ctrl-C, once the editor has closed.

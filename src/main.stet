@@ -92,6 +92,13 @@ fn leads_to_same_name(first: Path, second: Path) -> Bool {
   io.is_same_file(first, second) and io.real_path(first) == io.real_path(second)
 }
 
+// Whether standard output or standard error goes to this file or pipe. A terminal or /dev/null
+// doesn't count, since it keeps nothing.
+fn is_printed_to(path: Path) -> Bool {
+  if io.stat(path)?.kind is some(:char_device) { return false }
+  io.is_same_file(path, "/dev/stdout") or io.is_same_file(path, "/dev/stderr")
+}
+
 fn print_verdict(ring: Ring) -> Exit {
   claim result
     == if validation.validate(ring).is_consistent() { Exit.consistent } else { :inconsistent }
@@ -129,6 +136,14 @@ fn keep_or_print(draft: Str, description: Str) {
 
 fn edit_snapshot(options: Options) -> u8 {
   path = options.file.path()
+  out = options.out?.path()
+  if out is some(other) {
+    is_shared = is_printed_to(other) catch e { return report_error(:bad_input, "{e}") }
+    if is_shared {
+      return report_error(:bad_input, "can't save to {other}, since it's standard output or error")
+    }
+  }
+
   original = io.read(path, max_bytes: snapshot.max_bytes) catch e {
     return report_error(:bad_input, "{e}")
   }
@@ -148,7 +163,7 @@ fn edit_snapshot(options: Options) -> u8 {
   }
 
   proof snapshot.encoding_undoes_decoding(original)
-  save(path, options.out?.path(), original, snapshot.encode(edited)) catch e {
+  save(path, out, original, snapshot.encode(edited)) catch e {
     _ = print_verdict(edited)
     return report_not_saved(session, "couldn't save: {e}")
   }
