@@ -124,3 +124,11 @@ only_draft()
 program = start(CHANGE + SPOIL_ONCE, stderr=writer)
 program.wait(timeout=30)
 only_draft()
+
+# The errors that the user gave up on are more than a pipe holds, and its reader has paused, as
+# `2>&1 | less` does. The first byte shows that the program is printing them.
+program = start(CHANGE + """sed -i 's/flags$/flags avial/' "$1"\n""")
+os.read(program.stderr.fileno(), 1)
+program.terminate()
+assert program.wait(timeout=30) == -signal.SIGTERM
+only_draft()
