@@ -43,6 +43,11 @@ claim before print_verdict(ring) {
   last user.any_editor returned :saved(text) and editing.means(text, ring)
 }
 
+// A print can block until a signal ends the run, so none comes before the user's text is kept.
+claim before editing.keep_draft(_) {
+  Console.print never called and io.print_error never called and io.report never called
+}
+
 // No other code writes a file.
 claim never uses files except [files.read, save, editing.keep_draft, user.any_editor]
 
