@@ -118,25 +118,31 @@ fn report_error(exit: Exit, message: Str) -> u8 {
   io.report(exit.code, "ringedit: {system.unquoted_line(message)}")
 }
 
-fn report_not_saved(session: editing.Session, message: Str) -> u8 {
+fn report_not_saved(message: Str, whereabouts: [Text]) -> u8 {
   code = report_error(:not_saved, message)
-  if session.draft is some(draft) {
-    keep_or_print(draft, if session.left_file is none { "your text" } else { "your earlier text" })
-  }
-
-  if session.left_file is some(path) { io.print_error("ringedit: your text is in {path}") }
+  for place in whereabouts { io.print_error("ringedit: {place}") }
   code
 }
 
-// A full disk that stopped the save may stop this too, and the draft is the only copy.
-fn keep_or_print(draft: Str, description: Str) {
-  path = as_cleanup(() => editing.keep_draft(draft)) catch e {
-    _ = report_error(:not_saved, "couldn't keep {description} in a file, so it's below: {e}")
-    io.print_error(draft.trim_suffix("\n"))
-    return
+// Keeps the user's changes, and returns the messages that say where they are.
+fn keep_text(session: editing.Session) -> List<Text> {
+  var whereabouts = List<Text>()
+  if session.draft is some(draft) {
+    description = if session.left_file is none { "your text" } else { "your earlier text" }
+    whereabouts.push(keep_or_quote(draft, description))
   }
 
-  io.print_error("ringedit: {description} is in {path}")
+  if session.left_file is some(path) { whereabouts.push("your text is in {path}") }
+  whereabouts
+}
+
+// A full disk that stopped the save may stop this too, and the draft is the only copy.
+fn keep_or_quote(draft: Str, description: Str) -> Text {
+  path = as_cleanup(() => editing.keep_draft(draft)) catch e {
+    return "couldn't keep {description} in a file, so it's below: {e}\n{draft.trim_suffix("\n")}"
+  }
+
+  "{description} is in {path}"
 }
 
 fn edit_snapshot(options: Options) -> u8 {
@@ -159,18 +165,20 @@ fn edit_snapshot(options: Options) -> u8 {
 
   var session = editing.Session.new(captured)
   edited = session.run() catch e {
+    reason = if tasks.is_canceled() { "interrupted" } else { "{e}" }
+    whereabouts = keep_text(session)
     if e is editing.Stopped(:gave_up(mistakes)) {
       for mistake in mistakes { io.print_error("ringedit: {mistake}") }
     }
 
-    reason = if tasks.is_canceled() { "interrupted" } else { "{e}" }
-    return report_not_saved(session, "nothing was saved: {reason}")
+    return report_not_saved("nothing was saved: {reason}", whereabouts)
   }
 
   proof snapshot.encoding_undoes_decoding(original)
   save(path, out, original, snapshot.encode(edited)) catch e {
+    whereabouts = keep_text(session)
     _ = print_verdict(edited)
-    return report_not_saved(session, "couldn't save: {e}")
+    return report_not_saved("couldn't save: {e}", whereabouts)
   }
 
   print_verdict(edited).code
