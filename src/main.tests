@@ -42,6 +42,7 @@ fn play_script() -> u8 {
     match step.cut('>') {
       (from, some(to)) => text = text.replace(from, to)
       ("clear", none) => text = ""
+      ("renew", none) => io.remove(file)  // So it saves a new file, with the usual permissions.
       ("wait", none) => _ = tasks.sleep(1m)
       ("abort", none) => return 1
       ("rest", none) => {  // It waits, and quits without saving again.
@@ -327,6 +328,12 @@ test "only its owner can read the kept text, and nothing else is left behind" wi
     path = draft_path(run_command("ring.bin"))
     expect details_of(path).mode == 0o600
     expect temporary_files() == [path]
+  })
+}
+
+test "the kept text is private even if the editor saved it as a new file" with scenarios {
+  with_editor(["len 64>len 65;renew;abort"], () => {
+    expect details_of(draft_path(run_command("ring.bin"))).mode == 0o600
   })
 }
 
