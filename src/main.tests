@@ -337,6 +337,27 @@ test "the kept text is private even if the editor saved it as a new file" with s
   })
 }
 
+test "however an edit ends, all that's left behind is private, and is named" with scenarios {
+  change = each("len 64>len 65", "len 64>len 65;renew")
+  earlier = each<List<Text>>([], ["len 1500>len x"])
+  ending = each<List<Text>>(
+    [change, "len x>len 1"],  // The save fails.
+    ["{change};size>sise", ""],
+    ["{change};size>sise", "abort"],
+    ["{change};abort"],
+    ["{change};wait"],  // The signal comes while the editor is open.
+  )
+  with_editor((earlier + ending).map(line => line[..]), () => {
+    command = start_command("ring.bin -o missing/out.bin")
+    if command.wait_for_exit(10s) is none { command.signal(:term) }
+    expect command.wait_for_exit(20s) is not none
+    expect temporary_files().any(path => scenarios.holds(read_file(path), "len 65"))
+    for path in temporary_files() {
+      expect details_of(path).mode == 0o600 and command.stderr().contains("{path}\n")
+    }
+  })
+}
+
 test "if the save fails, the ring is still checked and the changes are kept" with scenarios {
   with_editor([mark_used], () => {
     outcome = run_command("ring.bin -o missing/out.bin")
