@@ -1,6 +1,7 @@
 // Lets the user change a ring in their own editor.
 import codec
 import exec
+import file_details
 import io
 import user
 import ./error_marks
@@ -78,6 +79,9 @@ pub fn keep_draft(draft: Str) -> Path fails io.Error {
   io.save_private(path, draft)
   path
 }
+
+// The editor's file starts out private, but the editor may have put a new one in its place.
+pub fn make_private(left_file: Path) fails io.Error { file_details.chmod(left_file, 0o600) }
 
 fn Session.run_editor(edit self, shown: Str) -> Text fails Stopped | io.Error {
   claim if succeeds {

@@ -49,7 +49,13 @@ claim before editing.keep_draft(_) {
 }
 
 // No other code writes a file.
-claim never uses files except [files.read, save, editing.keep_draft, user.any_editor]
+claim never uses files except [
+  files.read,
+  save,
+  editing.keep_draft,
+  editing.make_private,
+  user.any_editor,
+]
 
 // Opens a packed-ring snapshot in your editor, saves your changes, and checks the ring.
 data Options {
@@ -132,7 +138,14 @@ fn keep_text(session: editing.Session) -> List<Text> {
     whereabouts.push(keep_or_quote(draft, description))
   }
 
-  if session.left_file is some(path) { whereabouts.push("your text is in {path}") }
+  if session.left_file is some(path) {
+    as_cleanup(() => editing.make_private(path)) catch e {
+      whereabouts.push("couldn't make your text private: {e}")
+    }
+
+    whereabouts.push("your text is in {path}")
+  }
+
   whereabouts
 }
 
