@@ -89,6 +89,11 @@ fn save(path: Path, out: Path?, original: [u8], edited: [u8]) {
     expected.bytes == original and target == path and bytes == edited
   }
 
+  claim before exec.output_to(target, _) { out == target }
+  claim if succeeds and edited != original {
+    file_changes.Snapshot.replace_if_unchanged returned _ or exec.output_to returned _
+  }
+
   if out is some(other) and not leads_to_same_name(other, path) {
     // Unlike io.save_or_print, this can be stopped by a signal while it waits for a pipe's reader.
     exec.output_to(other, add => add(edited))
@@ -159,6 +164,11 @@ fn keep_or_quote(draft: Str, description: Str) -> Text {
 }
 
 fn edit_snapshot(options: Options) -> u8 {
+  // The codes 0 and 1 mean that the save succeeded, and are the verdict that was printed.
+  claim if result <= 1 {
+    save returned _ and last print_verdict returned exit and result == exit.code
+  }
+
   path = options.file.path()
   out = options.out?.path()
   if out is some(other) {
