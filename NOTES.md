@@ -1,34 +1,34 @@
 # Notes
 
 ## Open questions about the spec
-- **What is the snapshot's byte layout?** The spec lists the fields and no layout. I chose an 8-byte
-  header with the fields in the spec's order, and then the descriptors as virtio lays them out. A
-  capture tool with another layout needs a change to src/snapshot.stet.
-- **When do the two bits "contradict the driver's wrap counter"?** I followed virtio's packed ring.
-  The driver's counter fixes every descriptor's avail bit, but it fixes the used bit only until the
-  device reaches that descriptor. So the device's next index is read as the place where it will
-  write its next used descriptor. If a capture holds the driver's own, later, view of that index, a
-  descriptor that the device has just finished with is named as a contradiction. Linux's
-  `last_used_idx` is such a view. The alternative is to accept used = avail in a pending descriptor,
-  which leaves only the avail bits checked.
-- **Should a wrong used bit be named once the device has passed it?** It isn't, since a device skips
-  descriptors in a chain or a batch. So a completion that the device never marked passes, and so
-  does a stray used bit in a new ring. The alternative is to allow a skip only after a `next` flag,
-  which would blame correct devices that complete in batches or out of order.
-- **Can a capture be taken while a descriptor or a chain is being written?** I assumed not. Bits
-  that were written before the index moved are named as a contradiction.
-- **Where does the re-encoded snapshot go?** It replaces the original, unless `-o` names a file.
+None.
 
 ## Rules that must always hold
 1. If I change nothing in the text, I get my original bytes back exactly.
 2. The descriptor that's named is the first contradiction, counted from the driver's next index and
    wrapping around the ring. If none is named, there is none.
-3. A ring that a correct driver and a correct device produced is never blamed.
+3. A ring that a correct driver and a correct device produced is never blamed, even if the device
+   finishes out of order, unless I gave `--in-order` for such a device.
 4. Every index and buffer id in an accepted snapshot is below the ring size.
 5. Text that can't be read is never saved as a snapshot. It comes back to me with its errors.
 6. My snapshot is never left half written, and my edits are never thrown away unless I ask.
+7. Every pending descriptor is in exactly one listed buffer, and no other descriptor is in any.
+8. A snapshot and its text get the same listing, and listing changes no file.
+9. A fault never stops a snapshot from being opened or saved.
 
 ## Other rules that a user would notice
+- The device's next index is its own: the place where it will write its next used descriptor. It
+  isn't the driver's later view of that, such as Linux's `last_used_idx`.
+- A capture is taken between whole chains. One that's taken partway through a chain may be blamed.
+- The pending descriptors make up buffers, from the device's next index on. A buffer ends at a
+  descriptor without `next`, which gives its id, or else unfinished at the last pending descriptor.
+- A pending descriptor has a fault if it's readable after a writable one in its buffer, indirect in
+  a chain, indirect with a length that isn't a positive multiple of 16, or the last and has `next`.
+  With `--in-order`, it also has one if it ends a buffer with an older pending buffer's id.
+- A fault turns exit code 0 into 1. The report ends with the first, or with all after `--buffers`.
+- `--buffers --text` reads a file as if the editor had saved it, so byte order marks and `#!` lines
+  are ignored, and a comment needn't be UTF-8. Its errors count every line of the file, even `#!`
+  lines. An empty file's error is that the `size` line is missing.
 - The ring size is from 1 to 65,535, and needn't be a power of two.
 - A snapshot with an index or a buffer id outside the ring is refused before the editor opens.
 - If the device is ahead of the driver, or more than a whole ring behind, the report says so, and
