@@ -25,6 +25,14 @@ pub data Descriptor { address: u64, length: u32, id: u16, flags: u16 }
 
 pub fn Descriptor.has(self, flag: Flag) -> Bool { (@flags & flag.mask()) != 0 }
 
+// What the device does with the memory at a descriptor's address. An indirect one has a table
+// there.
+pub type Sort = readable | writable | indirect
+
+pub fn Descriptor.sort(self) -> Sort {
+  if @has(:indirect) { :indirect } else if @has(:write) { :writable } else { :readable }
+}
+
 // Where one side will write next. Its wrap counter flips each time it passes the end of the ring.
 pub data Position { wrap: Bool, next: u16 }
 

@@ -54,3 +54,22 @@ pub const sample_text = """
   desc 2 addr 0x0000000000000000 len 0 id 0 flags
 
   """
+
+// The masks are virtio's, written out so that the tests don't rely on `Flag`.
+pub const next_bit: u16 = 0x0001
+pub const write_bit: u16 = 0x0002
+pub const indirect_bit: u16 = 0x0004
+
+pub fn descriptor(flags: u16, length: u32 = 16, id: u16 = 0) -> Descriptor {
+  Descriptor { address: 0, length, id, flags }
+}
+
+// A ring in which `count` descriptors are pending, from `start` on.
+pub fn ring_with_pending(start: Int, count: Int, take descriptors: List<Descriptor>) -> Ring {
+  size = descriptors.size
+  Ring {
+    driver: Position { wrap: start + count < size, next: u16((start + count) % size) },
+    device: Position { wrap: true, next: u16(start) },
+    descriptors,
+  }
+}

@@ -134,7 +134,7 @@ fn Contradiction.expected_avail(self) -> Bool {
 }
 
 // Returns true if the driver has offered this descriptor, and the device hasn't reached it.
-fn is_pending(ring: Ring, index: Size) -> Bool {
+pub fn is_pending(ring: Ring, index: Size) -> Bool {
   if is_device_ahead(ring) { return false }
   if ring.device.wrap == ring.driver.wrap {
     ring.device.next <= index < ring.driver.next
