@@ -1,7 +1,9 @@
 // ringedit SNAPSHOT [-o FILE]
+// ringedit --buffers SNAPSHOT
 //
 // Opens a snapshot of a packed descriptor ring as text in the user's editor, saves the result, and
-// names the first descriptor that contradicts the driver's wrap counter.
+// names the first descriptor that contradicts the driver's wrap counter. With --buffers, it lists
+// the buffers that wait for the device instead of opening the editor.
 import cli
 import exec
 import file_changes
@@ -10,6 +12,7 @@ import sockets
 import system
 import tasks
 import user
+import ./buffers
 import ./editing
 import ./ring { Ring }
 import ./ring_text
@@ -61,7 +64,8 @@ claim never uses files except [
 data Options {
   file: cli.File,
   out: cli.File?,  // save to FILE, and leave the snapshot as it is
-}
+  buffers: Bool,   // list the pending buffers instead of editing
+} where not buffers or out is none, "--buffers saves nothing, so it can't go with -o"
 
 Options is cli.Cli { file as "SNAPSHOT", out as "-o --out FILE" }
 
@@ -125,8 +129,18 @@ fn print_verdict(ring: Ring) -> Exit {
   if verdict.is_consistent() { :consistent } else { :inconsistent }
 }
 
+fn print_listing(ring: Ring) -> Exit {
+  verdict = validation.validate(ring)
+  for line in buffers.lines(ring) + verdict.lines() { Console.print(line) }
+  if verdict.is_consistent() { :consistent } else { :inconsistent }
+}
+
 fn report_error(exit: Exit, message: Str) -> u8 {
   io.report(exit.code, "ringedit: {system.unquoted_line(message)}")
+}
+
+fn report_invalid(path: Path, reason: snapshot.Invalid) -> u8 {
+  report_error(:bad_input, "{path} isn't a valid snapshot: {reason}")
 }
 
 fn report_not_saved(message: Str, whereabouts: [Text]) -> u8 {
@@ -182,9 +196,7 @@ fn edit_snapshot(options: Options) -> u8 {
     return report_error(:bad_input, "{e}")
   }
 
-  captured = snapshot.decode(original) catch e {
-    return report_error(:bad_input, "{path} isn't a valid snapshot: {e}")
-  }
+  captured = snapshot.decode(original) catch e { return report_invalid(path, e) }
 
   var session = editing.Session.new(captured)
   edited = session.run() catch e {
@@ -207,8 +219,19 @@ fn edit_snapshot(options: Options) -> u8 {
   print_verdict(edited).code
 }
 
+fn list_buffers(options: Options) -> u8 {
+  path = options.file.path()
+  bytes = io.read(path, max_bytes: snapshot.max_bytes) catch e {
+    return report_error(:bad_input, "{e}")
+  }
+
+  ring = snapshot.decode(bytes) catch e { return report_invalid(path, e) }
+  print_listing(ring).code
+}
+
 fn main() -> u8 {
   options = cli.read<Options>("ringedit") catch e { return cli.report(e) }
+  if options.buffers { return list_buffers(options) }
 
   // A signal, or a closed pipe, cancels the edit, which then keeps the user's text.
   (code, received) =

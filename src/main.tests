@@ -438,3 +438,48 @@ test "a signal before any change leaves no file behind" with scenarios {
     expect temporary_files().is_empty()
   })
 }
+
+// Runs a test's commands on a machine that has no editor, and checks that they change no file.
+fn with_file(name: Str, contents: [u8], scene: fn()) {
+  scenarios.run(main, autostart: false, files: [(name, contents)], () => {
+    before = main_host().edit_disk(disk => copy disk.files)
+    scene()
+    expect main_host().edit_disk(disk => disk.files == before)
+  })
+}
+
+const sample_listing = """
+  buffer 1 desc 1 to 1 readable 64 writable 0 indirect 0
+  pending buffers 1 descriptors 1 of 3
+
+  """
+
+test "--buffers lists the pending buffers, and then the report" with scenarios {
+  (bytes, exit_code, report) =
+    each((sample_bytes(), 0, all_clear), (marked_used_bytes(), 1, marked_used_report))
+  with_file("ring.bin", bytes, () => {
+    expect run_command("--buffers ring.bin")
+      == CommandResult { exit_code, stdout: "{sample_listing}{report}" }
+  })
+}
+
+test "--buffers gives the count even if nothing is pending" with scenarios {
+  with_file("ring.bin", concat([[2, 0, 1, 1], List.filled(36, u8(0))]), () => {
+    expect run_command("--buffers ring.bin")
+      == CommandResult { stdout: "pending buffers 0 descriptors 0 of 2\n{all_clear}" }
+  })
+}
+
+test "--buffers refuses a missing or invalid snapshot, and -o" with scenarios {
+  with_file("short.bin", sample_bytes()[..40], () => {
+    expect run_command("--buffers x") == refused(2, "\"x\": no such file or folder")
+    expect run_command("--buffers short.bin") == refused(
+      2,
+      "short.bin isn't a valid snapshot: it has 40 bytes, but a ring of size 3 takes 56",
+    )
+
+    outcome = run_command("--buffers short.bin -o out.bin")
+    expect outcome.exit_code == 2 and outcome.stdout == ""
+    expect outcome.stderr.contains("--buffers saves nothing, so it can't go with -o")
+  })
+}
