@@ -1,0 +1,55 @@
+// Finds the pending descriptors that break virtio's rules for building a buffer.
+//
+// A device that finishes buffers out of order can leave its next index partway through a chain. So
+// every rule here has to hold of any tail of a correct chain too.
+import ./buffers
+import ./ring { Ring }
+
+must not panic
+
+// An indirect descriptor points to a table of descriptors of this size.
+const table_entry_bytes = 16
+
+pub data Fault { index: Size, problem: Problem }
+
+pub type Problem = readable_after_writable | indirect_in_chain | bad_table_length | unfinished
+
+// Returns the faults from the device's next index on. One descriptor's are in `Problem`'s order.
+pub fn find(ring: Ring) -> List<Fault> {
+  slots = buffers.pending(ring)
+  var faults = List<Fault>(), is_first = true, follows_writable = false
+  for at, slot in slots {
+    index = slot.index
+    length = slot.descriptor.length
+    sort = slot.descriptor.sort()
+    has_next = slot.descriptor.has(:next)
+    if sort is :readable and follows_writable {
+      faults.push(Fault { index, problem: :readable_after_writable })
+    }
+
+    if sort is :indirect and (has_next or not is_first) {
+      faults.push(Fault { index, problem: :indirect_in_chain })
+    }
+
+    if sort is :indirect and (length == 0 or length % table_entry_bytes != 0) {
+      faults.push(Fault { index, problem: :bad_table_length })
+    }
+
+    if has_next and at + 1 == slots.size { faults.push(Fault { index, problem: :unfinished }) }
+
+    is_first = not has_next
+    follows_writable = has_next and (follows_writable or sort is :writable)
+  }
+
+  faults
+}
+
+pub fn Fault.line(self) -> Text {
+  match @problem {
+    :readable_after_writable => "Descriptor {@index} is readable but follows a writable one."
+    :indirect_in_chain => "Descriptor {@index} is indirect but is part of a chain."
+    :bad_table_length =>
+      "Descriptor {@index} is indirect but its length isn't a positive multiple of 16."
+    :unfinished => "Descriptor {@index} has next but is the last one offered."
+  }
+}
