@@ -5,9 +5,9 @@ import file_details
 import io
 import user
 import ./error_marks
+import ./findings
 import ./ring { Ring }
 import ./ring_text { Mistake }
-import ./validation
 
 part proofs/editing
 
@@ -112,7 +112,7 @@ fn Session.run_editor(edit self, shown: Str) -> Text fails Stopped | io.Error {
 fn opening_text(ring: Ring) -> Text {
   claim means(result, ring)
 
-  verdict = validation.validate(ring).lines().join("\n")
+  verdict = findings.check(ring).report().join("\n")
   comment = "{instructions}\n\nBefore your changes:\n{verdict}\n"
   proof written_text_means(ring, comment)
   ring_text.format(ring, comment)

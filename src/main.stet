@@ -2,8 +2,8 @@
 // ringedit --buffers SNAPSHOT
 //
 // Opens a snapshot of a packed descriptor ring as text in the user's editor, saves the result, and
-// names the first descriptor that contradicts the driver's wrap counter. With --buffers, it lists
-// the buffers that wait for the device instead of opening the editor.
+// names the first descriptor that contradicts the driver's wrap counter, and the first fault in a
+// pending buffer. With --buffers, it lists those buffers instead of opening the editor.
 import cli
 import exec
 import file_changes
@@ -14,10 +14,10 @@ import tasks
 import user
 import ./buffers
 import ./editing
+import ./findings
 import ./ring { Ring }
 import ./ring_text
 import ./snapshot
-import ./validation
 
 // The editor is first shown the ring that was read from the snapshot.
 claim before snapshot.decode(decoded) { last io.read returned bytes and decoded == bytes }
@@ -120,19 +120,18 @@ fn is_printed_to(path: Path) -> Bool {
 }
 
 fn print_verdict(ring: Ring) -> Exit {
-  claim result
-    == if validation.validate(ring).is_consistent() { Exit.consistent } else { :inconsistent }
-  claim io.printed() == ring_text.ended_lines(validation.validate(ring).lines())
+  claim result == if findings.check(ring).is_consistent() { Exit.consistent } else { :inconsistent }
+  claim io.printed() == ring_text.ended_lines(findings.check(ring).report())
 
-  verdict = validation.validate(ring)
-  for line in verdict.lines() { Console.print(line) }
-  if verdict.is_consistent() { :consistent } else { :inconsistent }
+  found = findings.check(ring)
+  for line in found.report() { Console.print(line) }
+  if found.is_consistent() { :consistent } else { :inconsistent }
 }
 
 fn print_listing(ring: Ring) -> Exit {
-  verdict = validation.validate(ring)
-  for line in buffers.lines(ring) + verdict.lines() { Console.print(line) }
-  if verdict.is_consistent() { :consistent } else { :inconsistent }
+  found = findings.check(ring)
+  for line in buffers.lines(ring) + found.full_report() { Console.print(line) }
+  if found.is_consistent() { :consistent } else { :inconsistent }
 }
 
 fn report_error(exit: Exit, message: Str) -> u8 {

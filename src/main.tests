@@ -483,3 +483,47 @@ test "--buffers refuses a missing or invalid snapshot, and -o" with scenarios {
     expect outcome.stderr.contains("--buffers saves nothing, so it can't go with -o")
   })
 }
+
+// The pending descriptor also has next and indirect, which makes two faults.
+fn broken_chain_bytes() -> List<u8> {
+  var bytes = sample_bytes()
+  bytes[38] = 0x85
+  bytes
+}
+
+const first_fault = "Descriptor 1 is indirect but is part of a chain.\n"
+
+test "a broken chain is saved and opened, and both reports end with its first fault"
+    with scenarios {
+  with_editor(["1 flags avail>1 flags next indirect avail", "next indirect avail>avail"], () => {
+    expect run_command("ring.bin")
+      == CommandResult { exit_code: 1, stdout: "{all_clear}{first_fault}" }
+    expect read_file_bytes("ring.bin") == broken_chain_bytes()
+    expect run_command("ring.bin") == CommandResult { stdout: all_clear }
+    expect seen().contains("# {all_clear}# {first_fault}size 3\n")
+    expect read_file_bytes("ring.bin") == sample_bytes()
+  })
+}
+
+test "a fault comes after a contradiction" with scenarios {
+  with_editor(["1 flags avail>1 flags next indirect avail used"], () => {
+    expect run_command("ring.bin")
+      == CommandResult { exit_code: 1, stdout: "{marked_used_report}{first_fault}" }
+  })
+}
+
+test "--buffers reports every fault" with scenarios {
+  with_file("ring.bin", broken_chain_bytes(), () => {
+    expect run_command("--buffers ring.bin") == CommandResult {
+      exit_code: 1,
+      stdout: """
+        buffer ? desc 1 to 1 readable 0 writable 0 indirect 64
+        pending buffers 1 descriptors 1 of 3
+        No descriptor contradicts the driver's wrap counter.
+        Descriptor 1 is indirect but is part of a chain.
+        Descriptor 1 has next but is the last one offered.
+
+        """,
+    }
+  })
+}
