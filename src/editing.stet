@@ -45,7 +45,9 @@ pub type Session {
   pub readonly left_file: Path? = none,
 }
 
-pub fn Session.new(ring: Ring) -> Session { Session { opening: opening_text(ring) } }
+pub fn Session.new(ring: Ring, is_in_order: Bool) -> Session {
+  Session { opening: opening_text(ring, is_in_order) }
+}
 
 // Reopens the editor until the text can be read, or the user leaves its errors as they are.
 pub fn Session.run(edit self) -> Ring fails Stopped | io.Error {
@@ -109,10 +111,10 @@ fn Session.run_editor(edit self, shown: Str) -> Text fails Stopped | io.Error {
   }
 }
 
-fn opening_text(ring: Ring) -> Text {
+fn opening_text(ring: Ring, is_in_order: Bool) -> Text {
   claim means(result, ring)
 
-  verdict = findings.check(ring).report().join("\n")
+  verdict = findings.check(ring, is_in_order).report().join("\n")
   comment = "{instructions}\n\nBefore your changes:\n{verdict}\n"
   proof written_text_means(ring, comment)
   ring_text.format(ring, comment)

@@ -12,12 +12,21 @@ const table_entry_bytes = 16
 
 pub data Fault { index: Size, problem: Problem }
 
-pub type Problem = readable_after_writable | indirect_in_chain | bad_table_length | unfinished
+pub type Problem =
+  | readable_after_writable
+  | indirect_in_chain
+  | bad_table_length
+  | unfinished
+  | repeated_id(id: u16, oldest: Size)
 
 // Returns the faults from the device's next index on. One descriptor's are in `Problem`'s order.
-pub fn find(ring: Ring) -> List<Fault> {
+//
+// `is_in_order` says that the device finishes buffers in the order offered. Any other device can
+// leave a finished buffer among the pending descriptors, and the driver may have used its id again.
+pub fn find(ring: Ring, is_in_order: Bool) -> List<Fault> {
   slots = buffers.pending(ring)
   var faults = List<Fault>(), is_first = true, follows_writable = false
+  var oldest_ends = Map<u16, Size>()  // For each id, the descriptor that ends its oldest buffer.
   for at, slot in slots {
     index = slot.index
     length = slot.descriptor.length
@@ -37,6 +46,15 @@ pub fn find(ring: Ring) -> List<Fault> {
 
     if has_next and at + 1 == slots.size { faults.push(Fault { index, problem: :unfinished }) }
 
+    if is_in_order and not has_next {
+      id = slot.descriptor.id
+      if oldest_ends.get(id) is some(oldest) {
+        faults.push(Fault { index, problem: :repeated_id(id, oldest) })
+      } else {
+        oldest_ends[id] = index
+      }
+    }
+
     is_first = not has_next
     follows_writable = has_next and (follows_writable or sort is :writable)
   }
@@ -51,5 +69,6 @@ pub fn Fault.line(self) -> Text {
     :bad_table_length =>
       "Descriptor {@index} is indirect but its length isn't a positive multiple of 16."
     :unfinished => "Descriptor {@index} has next but is the last one offered."
+    :repeated_id(id, oldest) => "Descriptor {@index} repeats buffer id {id} of descriptor {oldest}."
   }
 }

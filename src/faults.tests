@@ -2,8 +2,8 @@ import ./ring { Descriptor }
 import ./samples { descriptor, indirect_bit, next_bit, ring_with_pending, write_bit }
 
 // Returns the faults of a ring in which all of these are pending.
-fn faults_in(descriptors: List<Descriptor>) -> List<Text> {
-  find(ring_with_pending(0, descriptors.size, descriptors)).map(fault => fault.line())
+fn faults_in(descriptors: List<Descriptor>, is_in_order: Bool = false) -> List<Text> {
+  find(ring_with_pending(0, descriptors.size, descriptors), is_in_order).map(fault => fault.line())
 }
 
 test "a readable descriptor can't follow a writable one anywhere in its buffer" {
@@ -39,16 +39,43 @@ test "faults go from the device's next index, and then in the order of the rules
     descriptor(next_bit),
   ]
 
-  expect find(ring_with_pending(1, 3, descriptors)).map(fault => fault.line()) == [
-    "Descriptor 2 is readable but follows a writable one.",
-    "Descriptor 0 is indirect but is part of a chain.",
-    "Descriptor 0 is indirect but its length isn't a positive multiple of 16.",
-    "Descriptor 0 has next but is the last one offered.",
-  ]
+  expect find(ring_with_pending(1, 3, descriptors), is_in_order: false).map(fault => fault.line())
+    == [
+      "Descriptor 2 is readable but follows a writable one.",
+      "Descriptor 0 is indirect but is part of a chain.",
+      "Descriptor 0 is indirect but its length isn't a positive multiple of 16.",
+      "Descriptor 0 has next but is the last one offered.",
+    ]
 }
 
 test "a descriptor that isn't pending has no fault, and causes none" {
   outside = descriptor(next_bit | each(write_bit, indirect_bit), length: 1)
   inside = descriptor(each(0, indirect_bit))
-  expect find(ring_with_pending(1, 1, [outside, inside, outside])).is_empty()
+  expect find(ring_with_pending(1, 1, [outside, inside, outside]), is_in_order: true).is_empty()
+}
+
+test "a repeated id is a fault only for an in-order device, and names the oldest buffer's end" {
+  descriptors: List<Descriptor> = [
+    descriptor(next_bit, id: 3),
+    descriptor(0, id: 2),
+    descriptor(0, id: 3),
+    descriptor(next_bit, id: 2),
+    descriptor(0, id: 2),
+    descriptor(indirect_bit, length: 1, id: 2),
+    descriptor(next_bit, id: 2),
+  ]
+
+  expect faults_in(descriptors, is_in_order: true) == [
+    "Descriptor 4 repeats buffer id 2 of descriptor 1.",
+    "Descriptor 5 is indirect but its length isn't a positive multiple of 16.",
+    "Descriptor 5 repeats buffer id 2 of descriptor 1.",
+    "Descriptor 6 has next but is the last one offered.",
+  ]
+
+  expect not faults_in(descriptors, is_in_order: false).any(line => line.contains("repeats"))
+}
+
+test "the oldest buffer is the first from the device's next index, not the lowest" {
+  expect find(ring_with_pending(1, 2, [descriptor(0), descriptor(0)]), is_in_order: true)
+    == [Fault { index: 0, problem: :repeated_id(0, 1) }]
 }

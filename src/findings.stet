@@ -7,8 +7,8 @@ must not panic
 
 pub data Findings { verdict: Verdict, faults: List<Fault> }
 
-pub fn check(ring: Ring) -> Findings {
-  Findings { verdict: validation.validate(ring), faults: faults.find(ring) }
+pub fn check(ring: Ring, is_in_order: Bool) -> Findings {
+  Findings { verdict: validation.validate(ring), faults: faults.find(ring, is_in_order) }
 }
 
 pub fn Findings.is_consistent(self) -> Bool { @verdict.is_consistent() and @faults.is_empty() }

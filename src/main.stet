@@ -1,5 +1,5 @@
-// ringedit SNAPSHOT [-o FILE]
-// ringedit --buffers SNAPSHOT
+// ringedit [--in-order] SNAPSHOT [-o FILE]
+// ringedit --buffers [--in-order] SNAPSHOT
 //
 // Opens a snapshot of a packed descriptor ring as text in the user's editor, saves the result, and
 // names the first descriptor that contradicts the driver's wrap counter, and the first fault in a
@@ -42,7 +42,7 @@ claim before save(_, _, original, edited) {
 }
 
 // The report is about the ring that the last text describes.
-claim before print_verdict(ring) {
+claim before print_verdict(ring, _) {
   last user.any_editor returned :saved(text) and editing.means(text, ring)
 }
 
@@ -65,6 +65,7 @@ data Options {
   file: cli.File,
   out: cli.File?,  // save to FILE, and leave the snapshot as it is
   buffers: Bool,   // list the pending buffers instead of editing
+  in_order: Bool,  // the device finishes buffers in order, so a repeated id is a fault
 } where not buffers or out is none, "--buffers saves nothing, so it can't go with -o"
 
 Options is cli.Cli { file as "SNAPSHOT", out as "-o --out FILE" }
@@ -119,17 +120,23 @@ fn is_printed_to(path: Path) -> Bool {
   io.is_same_file(path, "/dev/stdout") or io.is_same_file(path, "/dev/stderr")
 }
 
-fn print_verdict(ring: Ring) -> Exit {
-  claim result == if findings.check(ring).is_consistent() { Exit.consistent } else { :inconsistent }
-  claim io.printed() == ring_text.ended_lines(findings.check(ring).report())
+fn print_verdict(ring: Ring, is_in_order: Bool) -> Exit {
+  claim result
+    == if findings.check(ring, is_in_order).is_consistent() {
+      Exit.consistent
+    } else {
+      :inconsistent
+    }
 
-  found = findings.check(ring)
+  claim io.printed() == ring_text.ended_lines(findings.check(ring, is_in_order).report())
+
+  found = findings.check(ring, is_in_order)
   for line in found.report() { Console.print(line) }
   if found.is_consistent() { :consistent } else { :inconsistent }
 }
 
-fn print_listing(ring: Ring) -> Exit {
-  found = findings.check(ring)
+fn print_listing(ring: Ring, is_in_order: Bool) -> Exit {
+  found = findings.check(ring, is_in_order)
   for line in buffers.lines(ring) + found.full_report() { Console.print(line) }
   if found.is_consistent() { :consistent } else { :inconsistent }
 }
@@ -197,7 +204,7 @@ fn edit_snapshot(options: Options) -> u8 {
 
   captured = snapshot.decode(original) catch e { return report_invalid(path, e) }
 
-  var session = editing.Session.new(captured)
+  var session = editing.Session.new(captured, options.in_order)
   edited = session.run() catch e {
     reason = if tasks.is_canceled() { "interrupted" } else { "{e}" }
     whereabouts = keep_text(session)
@@ -211,11 +218,11 @@ fn edit_snapshot(options: Options) -> u8 {
   proof snapshot.encoding_undoes_decoding(original)
   save(path, out, original, snapshot.encode(edited)) catch e {
     whereabouts = keep_text(session)
-    _ = print_verdict(edited)
+    _ = print_verdict(edited, options.in_order)
     return report_not_saved("couldn't save: {e}", whereabouts)
   }
 
-  print_verdict(edited).code
+  print_verdict(edited, options.in_order).code
 }
 
 fn list_buffers(options: Options) -> u8 {
@@ -225,7 +232,7 @@ fn list_buffers(options: Options) -> u8 {
   }
 
   ring = snapshot.decode(bytes) catch e { return report_invalid(path, e) }
-  print_listing(ring).code
+  print_listing(ring, options.in_order).code
 }
 
 fn main() -> u8 {

@@ -527,3 +527,30 @@ test "--buffers reports every fault" with scenarios {
     }
   })
 }
+
+// Offers descriptor 2 as well, with the id of the buffer that's already pending.
+const repeat_id = "1 next 2>0 next 0;id 0 flags>id 1 flags avail"
+const repeated_id = "Descriptor 2 repeats buffer id 1 of descriptor 1.\n"
+
+test "a repeated id is in each report with --in-order, and in none without" with scenarios {
+  with_editor([repeat_id, "", ""], () => {
+    blamed = CommandResult { exit_code: 1, stdout: "{all_clear}{repeated_id}" }
+    expect run_command("--in-order ring.bin") == blamed
+    expect run_command("--in-order ring.bin") == blamed
+    expect seen().contains("# {all_clear}# {repeated_id}size 3\n")
+    expect run_command("ring.bin") == CommandResult { stdout: all_clear }
+    expect seen().contains("# {all_clear}size 3\n")
+
+    listed = run_command("--buffers --in-order ring.bin")
+    expect listed.exit_code == 1 and listed.stdout.ends_with(blamed.stdout)
+    expect run_command("--buffers ring.bin")
+      == CommandResult { stdout: listed.stdout.trim_suffix(repeated_id) }
+  })
+}
+
+test "--in-order applies to the report after a failed save" with scenarios {
+  with_editor([repeat_id], () => {
+    outcome = run_command("--in-order ring.bin -o missing/out.bin")
+    expect outcome.exit_code == 3 and outcome.stdout == "{all_clear}{repeated_id}"
+  })
+}

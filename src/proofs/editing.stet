@@ -3,14 +3,14 @@ part of editing
 
 import ../snapshot
 
-pub proof fn unchanged_text_gives_original_bytes(bytes: [u8]) {
+pub proof fn unchanged_text_gives_original_bytes(bytes: [u8], is_in_order: Bool) {
   claim if snapshot.decode(bytes) returns ring {
-    snapshot.encode(ring_text.parse(error_marks.remove(opening_text(ring)))) == bytes
+    snapshot.encode(ring_text.parse(error_marks.remove(opening_text(ring, is_in_order)))) == bytes
   }
 
   snapshot.encoding_undoes_decoding(bytes)
   if snapshot.decode(bytes) returns ring {
-    error_marks.removing_keeps_the_meaning(opening_text(ring), ring)
+    error_marks.removing_keeps_the_meaning(opening_text(ring, is_in_order), ring)
   }
 }
 
