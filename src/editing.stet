@@ -75,6 +75,12 @@ pub fn Session.run(edit self) -> Ring fails Stopped | io.Error {
   }
 }
 
+// Reads a text as the editor saved it. Error marks are comments, so they can stay in, and the
+// mistakes then have the text's own line numbers.
+pub fn parse_saved(saved: Str) -> Ring fails ring_text.Unreadable {
+  ring_text.parse(error_marks.without_byte_order_marks(saved))
+}
+
 // Puts a draft in a new file, and returns its path.
 pub fn keep_draft(draft: Str) -> Path fails io.Error {
   path: Path = "{io.temp_folder()}/ringedit-{codec.hex(Random.bytes(8))}.txt"

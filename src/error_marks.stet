@@ -29,7 +29,7 @@ pub fn remove(text: Str) -> Text {
 
   proof no_byte_order_mark_is_left(text)
   var plain = ""
-  for at, line in text.replace("\u{feff}", "").lines() {
+  for at, line in without_byte_order_marks(text).lines() {
     invariant plain.bytes == ring_text.ended_lines(unmarked(lines_of(text)[..at]))
 
     proof next_line(lines_of(text), at)
@@ -38,6 +38,8 @@ pub fn remove(text: Str) -> Text {
 
   plain
 }
+
+pub fn without_byte_order_marks(text: Str) -> Text { text.replace("\u{feff}", "") }
 
 fn add_marks(edit marked: Text, place: Str, mistakes: [Mistake]) {
   for mistake in mistakes { marked.add("{mark} Error {place}: {mistake.problem}\n") }

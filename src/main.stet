@@ -1,5 +1,5 @@
 // ringedit [--in-order] SNAPSHOT [-o FILE]
-// ringedit --buffers [--in-order] SNAPSHOT
+// ringedit --buffers [--text] [--in-order] SNAPSHOT
 //
 // Opens a snapshot of a packed descriptor ring as text in the user's editor, saves the result, and
 // names the first descriptor that contradicts the driver's wrap counter, and the first fault in a
@@ -65,8 +65,11 @@ data Options {
   file: cli.File,
   out: cli.File?,  // save to FILE, and leave the snapshot as it is
   buffers: Bool,   // list the pending buffers instead of editing
+  text: Bool,      // with --buffers, read the editor's text instead of a snapshot
   in_order: Bool,  // the device finishes buffers in order, so a repeated id is a fault
-} where not buffers or out is none, "--buffers saves nothing, so it can't go with -o"
+}
+  where not buffers or out is none, "--buffers saves nothing, so it can't go with -o",
+    buffers or not text, "--text needs --buffers"
 
 Options is cli.Cli { file as "SNAPSHOT", out as "-o --out FILE" }
 
@@ -149,6 +152,10 @@ fn report_invalid(path: Path, reason: snapshot.Invalid) -> u8 {
   report_error(:bad_input, "{path} isn't a valid snapshot: {reason}")
 }
 
+fn print_mistakes(mistakes: [ring_text.Mistake]) {
+  for mistake in mistakes { io.print_error("ringedit: {mistake}") }
+}
+
 fn report_not_saved(message: Str, whereabouts: [Text]) -> u8 {
   code = report_error(:not_saved, message)
   for place in whereabouts { io.print_error("ringedit: {place}") }
@@ -208,9 +215,7 @@ fn edit_snapshot(options: Options) -> u8 {
   edited = session.run() catch e {
     reason = if tasks.is_canceled() { "interrupted" } else { "{e}" }
     whereabouts = keep_text(session)
-    if e is editing.Stopped(:gave_up(mistakes)) {
-      for mistake in mistakes { io.print_error("ringedit: {mistake}") }
-    }
+    if e is editing.Stopped(:gave_up(mistakes)) { print_mistakes(mistakes) }
 
     return report_not_saved("nothing was saved: {reason}", whereabouts)
   }
@@ -225,13 +230,28 @@ fn edit_snapshot(options: Options) -> u8 {
   print_verdict(edited, options.in_order).code
 }
 
+fn read_ring(path: Path, is_text: Bool) -> Ring {
+  if is_text {
+    // Bytes that aren't UTF-8 are replaced, as they are in a text from the editor.
+    editing.parse_saved(io.read(path).utf8_lossy())
+  } else {
+    snapshot.decode(io.read(path, max_bytes: snapshot.max_bytes))
+  }
+}
+
 fn list_buffers(options: Options) -> u8 {
   path = options.file.path()
-  bytes = io.read(path, max_bytes: snapshot.max_bytes) catch e {
-    return report_error(:bad_input, "{e}")
+  ring = read_ring(path, options.text) catch e {
+    return match e {
+      io.Error(reason) => report_error(:bad_input, "{reason}")
+      snapshot.Invalid(reason) => report_invalid(path, reason)
+      ring_text.Unreadable(unreadable) => {
+        print_mistakes(unreadable.mistakes)
+        Exit.bad_input.code
+      }
+    }
   }
 
-  ring = snapshot.decode(bytes) catch e { return report_invalid(path, e) }
   print_listing(ring, options.in_order).code
 }
 

@@ -5,7 +5,7 @@ import unix
 import server/scenarios {
   CommandResult, main_host, read_file, read_file_bytes, run_command, start_command, write_file,
 }
-import ./samples { sample_bytes, sample_text }
+import ./samples { RingParts, sample_bytes, sample_text }
 
 const all_clear = "No descriptor contradicts the driver's wrap counter.\n"
 
@@ -552,5 +552,203 @@ test "--in-order applies to the report after a failed save" with scenarios {
   with_editor([repeat_id], () => {
     outcome = run_command("--in-order ring.bin -o missing/out.bin")
     expect outcome.exit_code == 3 and outcome.stdout == "{all_clear}{repeated_id}"
+  })
+}
+
+fn expect_listing(options: Str, text: Str, exit_code: Int, stdout: Str) {
+  with_file("ring.txt", text, () => {
+    expect run_command("--buffers --text {options} ring.txt") == CommandResult { exit_code, stdout }
+  })
+}
+
+test "a healthy queue that wraps around is listed" with scenarios {
+  text = """
+    # a healthy queue
+    size 6
+    driver wrap 0 next 3
+    device wrap 1 next 4
+    desc 0 addr 0x1000 len 4294967295 id 0 flags next write used
+    desc 1 addr 0x2000 len 4294967295 id 2 flags write used
+    desc 2 addr 0x3000 len 48 id 5 flags write indirect used
+    desc 3 addr 0x4000 len 7 id 5 flags next indirect avail used
+    desc 4 addr 0x5000 len 1514 id 1 flags avail
+    desc 5 addr 0x6000 len 16 id 1 flags next avail
+
+    """
+  listing = """
+    buffer 1 desc 4 to 4 readable 1514 writable 0 indirect 0
+    buffer 2 desc 5 to 1 readable 16 writable 8589934590 indirect 0
+    buffer 5 desc 2 to 2 readable 0 writable 0 indirect 48
+    pending buffers 3 descriptors 5 of 6
+    No descriptor contradicts the driver's wrap counter.
+
+    """
+  expect_listing("--in-order", text, 0, listing)
+}
+
+test "a full ring is listed with every fault" with scenarios {
+  text = """
+    size 5
+    driver wrap 0 next 2
+    device wrap 1 next 2
+    desc 0 addr 0x1000 len 16 id 0 flags used
+    desc 1 addr 0x2000 len 0 id 3 flags next indirect used
+    desc 2 addr 0x3000 len 512 id 0 flags next write avail
+    desc 3 addr 0x4000 len 32 id 0 flags next indirect avail
+    desc 4 addr 0x5000 len 8 id 0 flags next avail
+
+    """
+  listing = """
+    buffer 0 desc 2 to 0 readable 24 writable 512 indirect 32
+    buffer ? desc 1 to 1 readable 0 writable 0 indirect 0
+    pending buffers 2 descriptors 5 of 5
+    No descriptor contradicts the driver's wrap counter.
+    Descriptor 3 is indirect but is part of a chain.
+    Descriptor 4 is readable but follows a writable one.
+    Descriptor 0 is readable but follows a writable one.
+    Descriptor 1 is indirect but is part of a chain.
+    Descriptor 1 is indirect but its length isn't a positive multiple of 16.
+    Descriptor 1 has next but is the last one offered.
+
+    """
+  expect_listing("", text, 1, listing)
+}
+
+test "a repeated id is listed, and isn't a fault without --in-order" with scenarios {
+  text = """
+    size 5
+    driver wrap 1 next 4
+    device wrap 1 next 1
+    desc 0 addr 0x1000 len 0 id 1 flags avail used
+    desc 1 addr 0x2000 len 512 id 0 flags write avail
+    desc 2 addr 0x3000 len 60 id 1 flags avail
+    desc 3 addr 0x4000 len 90 id 1 flags avail
+    desc 4 addr 0x5000 len 0 id 0 flags
+
+    """
+  listing = """
+    buffer 0 desc 1 to 1 readable 0 writable 512 indirect 0
+    buffer 1 desc 2 to 2 readable 60 writable 0 indirect 0
+    buffer 1 desc 3 to 3 readable 90 writable 0 indirect 0
+    pending buffers 3 descriptors 3 of 5
+    No descriptor contradicts the driver's wrap counter.
+
+    """
+  expect_listing("", text, 0, listing)
+}
+
+test "faults are listed after a contradiction" with scenarios {
+  text = """
+    size 6
+    driver wrap 1 next 5
+    device wrap 1 next 0
+    desc 0 addr 0x1000 len 10 id 2 flags next avail
+    desc 1 addr 0x2000 len 20 id 4 flags avail
+    desc 2 addr 0x3000 len 30 id 4 flags avail used
+    desc 3 addr 0x4000 len 24 id 4 flags indirect avail
+    desc 4 addr 0x5000 len 40 id 4 flags next avail
+    desc 5 addr 0x6000 len 0 id 4 flags
+
+    """
+  listing = """
+    buffer 4 desc 0 to 1 readable 30 writable 0 indirect 0
+    buffer 4 desc 2 to 2 readable 30 writable 0 indirect 0
+    buffer 4 desc 3 to 3 readable 0 writable 0 indirect 24
+    buffer ? desc 4 to 4 readable 40 writable 0 indirect 0
+    pending buffers 4 descriptors 5 of 6
+    Descriptor 2 contradicts the driver's wrap counter, 1: it has avail=1 used=1.
+    It's below the driver's next index, so it's from this lap and needs avail=1.
+    The device hasn't reached it, so it needs used=0.
+    Descriptor 2 repeats buffer id 4 of descriptor 1.
+    Descriptor 3 is indirect but its length isn't a positive multiple of 16.
+    Descriptor 3 repeats buffer id 4 of descriptor 1.
+    Descriptor 4 has next but is the last one offered.
+
+    """
+  expect_listing("--in-order", text, 1, listing)
+}
+
+test "a device that's ahead has no pending buffers, and so no faults" with scenarios {
+  text = """
+    size 3
+    driver wrap 1 next 1
+    device wrap 1 next 2
+    desc 0 addr 0x1000 len 5 id 0 flags next indirect avail
+    desc 1 addr 0x2000 len 0 id 0 flags
+    desc 2 addr 0x3000 len 0 id 0 flags
+
+    """
+  listing = """
+    pending buffers 0 descriptors 0 of 3
+    No descriptor contradicts the driver's wrap counter.
+    The device is ahead of the driver, or more than a whole ring behind it.
+    So no descriptor counts as pending, and only the avail bits were checked.
+
+    """
+  expect_listing("", text, 1, listing)
+}
+
+test "--text reads what the editor could have saved" with scenarios {
+  text = each(
+    concat([sample_text.replace("\n", "\r\r\n")]),
+    concat([sample_text.replace("de", "\u{feff}d\u{feff}e")]),
+    concat(["#! an old mark\n", sample_text, "# caf", [0xe9]]),
+    concat([sample_text, "#".repeat(snapshot.max_bytes)]),
+  )
+
+  with_file("ring.txt", text, () => {
+    expect run_command("--buffers --text ring.txt")
+      == CommandResult { stdout: "{sample_listing}{all_clear}" }
+  })
+}
+
+test "--text gives its errors with the file's own line numbers" with scenarios {
+  text = """
+    #! an old mark
+
+    size 2
+    driver wrap 1 next 0
+    device wrap 1 next 0
+    desc 0 addr 0x1000 len 0 id 0 flags
+    desc 1 addr 0x2000 len 0 id 2 flags
+
+    """
+  with_file("ring.txt", text, () => {
+    expect run_command("--buffers --text ring.txt")
+      == refused(2, "line 7: the buffer id, 2, isn't below the ring size, 2")
+  })
+}
+
+test "--text refuses an empty or missing file" with scenarios {
+  with_file("ring.txt", each("", " \n", "\u{feff}#! an old mark\n"), () => {
+    expect run_command("--buffers --text ring.txt")
+      == refused(2, "at the end: expected a line of the form `size N`")
+    expect run_command("--buffers --text x") == refused(2, "\"x\": no such file or folder")
+  })
+}
+
+test "--text is refused without --buffers, or with -o" with scenarios {
+  (arguments, reason) = each(
+    ("--text ring.txt", "--text needs --buffers"),
+    ("--buffers --text ring.txt -o out.bin", "can't go with -o"),
+  )
+
+  with_file("ring.txt", sample_text, () => {
+    outcome = run_command(arguments)
+    expect outcome.exit_code == 2 and outcome.stdout == "" and outcome.stderr.contains(reason)
+  })
+}
+
+test "a snapshot and its text get the same listing, and an edit's exit code" (
+  parts: RingParts,
+  is_in_order: Bool,
+) with scenarios {
+  option = if is_in_order { "--in-order" } else { "" }
+  with_editor([""], () => {
+    write_file("ring.bin", snapshot.encode(parts.ring()))
+    listed = run_command("--buffers {option} ring.bin")
+    expect read_file("seen") is none
+    expect run_command("{option} ring.bin").exit_code == listed.exit_code
+    expect run_command("--buffers --text {option} seen") == listed
   })
 }
