@@ -1,0 +1,114 @@
+#!/usr/bin/env python3
+"""Lists the largest ring, chained in several ways, with the built program, $PROGRAM.
+
+Each listing is compared with a plain model's, for the snapshot and for its text.
+"""
+import os
+import random
+import resource
+import struct
+import subprocess
+from pathlib import Path
+
+SIZE = 65535
+START = 40000  # Both sides are here, a lap apart, so the whole ring is pending.
+ORDER = [*range(START, SIZE), *range(START)]
+NEXT, WRITE, INDIRECT, AVAIL, USED = 1, 2, 4, 0x80, 0x8000
+LONGEST = 0xFFFFFFFF
+
+
+def snapshot(descriptors):
+    """`descriptors` has each one's length, id and flags, without avail and used."""
+    return struct.pack("<HBBHH", SIZE, 0, 1, START, START) + b"".join(
+        struct.pack("<QIHH", 0, length, number, flags | (USED if index < START else AVAIL))
+        for index, (length, number, flags) in enumerate(descriptors)
+    )
+
+
+def model(descriptors):
+    """Returns the exit code and the lines of the listing with --in-order."""
+    chains = [[]]
+    for index in ORDER:
+        chains[-1].append(index)
+        if not descriptors[index][2] & NEXT:
+            chains.append([])
+
+    lines, faults, oldest = [], [], {}
+    for chain in filter(None, chains):
+        sums = {}
+        for index in chain:
+            length, number, flags = descriptors[index]
+            sort = "indirect" if flags & INDIRECT else "writable" if flags & WRITE else "readable"
+            if sort == "readable" and "writable" in sums:
+                faults.append(f"Descriptor {index} is readable but follows a writable one.")
+            if sort == "indirect" and (flags & NEXT or len(chain) > 1):
+                faults.append(f"Descriptor {index} is indirect but is part of a chain.")
+            if sort == "indirect" and (length == 0 or length % 16):
+                faults.append(
+                    f"Descriptor {index} is indirect but its length isn't a positive multiple of 16."
+                )
+            sums[sort] = sums.get(sort, 0) + length
+
+        last = chain[-1]
+        _, number, flags = descriptors[last]
+        if flags & NEXT:
+            number = "?"
+            faults.append(f"Descriptor {last} has next but is the last one offered.")
+        elif oldest.setdefault(number, last) != last:
+            faults.append(
+                f"Descriptor {last} repeats buffer id {number} of descriptor {oldest[number]}."
+            )
+
+        totals = (f"{sort} {sums.get(sort, 0)}" for sort in ["readable", "writable", "indirect"])
+        lines.append(f"buffer {number} desc {chain[0]} to {last} {' '.join(totals)}")
+
+    lines.append(f"pending buffers {len(lines)} descriptors {SIZE} of {SIZE}")
+    lines.append("No descriptor contradicts the driver's wrap counter.")
+    return int(bool(faults)), lines + faults
+
+
+def run(*arguments, **settings):
+    """Returns the exit code and the lines that were printed."""
+    before = resource.getrusage(resource.RUSAGE_CHILDREN).ru_utime
+    result = subprocess.run(
+        [os.environ["PROGRAM"], "--in-order", *arguments],
+        env={"PATH": os.environ["PATH"], **settings},
+        capture_output=True,
+        text=True,
+        timeout=60,
+    )
+    assert result.stderr == "", result.stderr
+
+    # This is processor time, so a busy machine doesn't fail the test.
+    seconds = resource.getrusage(resource.RUSAGE_CHILDREN).ru_utime - before
+    assert seconds < 1.5, (arguments, seconds)
+    return result.returncode, result.stdout.splitlines()
+
+
+def files():
+    return {path: (path.read_bytes(), path.stat().st_mtime_ns) for path in Path().iterdir()}
+
+
+rng = random.Random(1)
+for name, descriptor_at in {
+    "single descriptors": lambda index: (LONGEST, index, 0),
+    "one id": lambda index: (1, 7, INDIRECT),
+    "one chain": lambda index: (LONGEST, 0, 0 if index == ORDER[-1] else NEXT),
+    "one writable first": lambda index: (LONGEST, 0, NEXT | (WRITE if index == START else 0)),
+    "one indirect chain": lambda index: (LONGEST, 0, NEXT | INDIRECT),
+    "random": lambda index: (8 * rng.randrange(5), rng.randrange(SIZE), rng.randrange(8)),
+}.items():
+    descriptors = [descriptor_at(index) for index in range(SIZE)]
+    code, lines = model(descriptors)
+    Path("ring.bin").write_bytes(snapshot(descriptors))
+
+    # This editor only keeps a copy of the text. The edit's report stops at the first fault.
+    report = [line for line in lines if line[0].isupper()][:2]
+    editor = """sh -c 'cp "$0" ring.txt'"""
+    assert run("ring.bin", VISUAL=editor, TMPDIR=os.getcwd()) == (code, report), name
+
+    # A listing needs no editor and no temporary folder.
+    before = files()
+    assert run("--buffers", "ring.bin", TMPDIR="missing") == (code, lines), name
+    assert run("--buffers", "--text", "ring.txt", TMPDIR="missing") == (code, lines), name
+    assert files() == before, name
