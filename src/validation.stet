@@ -71,7 +71,7 @@ spec fn wrap_when_written(ring: Ring, index: Int) -> Bool {
   ring.driver.wrap != (age(ring, index) > ring.driver.next)
 }
 
-spec fn awaits_device(ring: Ring, index: Int) -> Bool {
+pub spec fn awaits_device(ring: Ring, index: Int) -> Bool {
   age(ring, index) <= backlog(ring) <= ring.descriptors.size
 }
 
