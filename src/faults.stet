@@ -3,7 +3,9 @@
 // A device that finishes buffers out of order can leave its next index partway through a chain. So
 // every rule here has to hold of any tail of a correct chain too.
 import ./buffers
-import ./ring { Ring }
+import ./ring { Descriptor, Ring }
+
+part proofs/faults
 
 must not panic
 
@@ -24,10 +26,19 @@ pub type Problem =
 // `is_in_order` says that the device finishes buffers in the order offered. Any other device can
 // leave a finished buffer among the pending descriptors, and the driver may have used its id again.
 pub fn find(ring: Ring, is_in_order: Bool) -> List<Fault> {
+  claim result == faults_before(buffers.pending(ring), buffers.pending(ring).size, is_in_order)
+
   slots = buffers.pending(ring)
   var faults = List<Fault>(), is_first = true, follows_writable = false
   var oldest_ends = Map<u16, Size>()  // For each id, the descriptor that ends its oldest buffer.
   for at, slot in slots {
+    invariant faults == faults_before(slots, at, is_in_order)
+    invariant is_first == starts_buffer(slots, at)
+    invariant follows_writable == has_writable_before(slots, at)
+    invariant every id: u16 {
+      if is_in_order { oldest_ends.get(id) == oldest_end(slots[..at], id) }
+    }
+
     index = slot.index
     length = slot.descriptor.length
     sort = slot.descriptor.sort()

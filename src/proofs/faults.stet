@@ -1,0 +1,50 @@
+// The five rules, each in terms of one descriptor and those that are pending before it.
+part of faults
+
+import ../buffers { Slot }
+
+// The faults of the first `end` pending descriptors.
+pub spec fn faults_before(slots: [Slot], end: Int, is_in_order: Bool) -> [Fault] {
+  if not 0 < end <= slots.size { return [] }
+  faults_before(slots, end - 1, is_in_order) + faults_at(slots, end - 1, is_in_order)
+}
+
+pub spec fn faults_at(slots: [Slot], at: Int, is_in_order: Bool) -> [Fault] {
+  slot = slots.get(at) else return []
+  Descriptor { id, length, .. } = slot.descriptor
+  has_next = buffers.has_next(slot)
+  is_indirect = buffers.is_indirect(slot)
+  fault_if(
+    buffers.is_readable(slot) and has_writable_before(slots, at),
+    slot,
+    :readable_after_writable,
+  )
+    + fault_if(is_indirect and (has_next or not starts_buffer(slots, at)), slot, :indirect_in_chain)
+    + fault_if(is_indirect and not (length > 0 and length % 16 == 0), slot, :bad_table_length)
+    + fault_if(has_next and at == slots.size - 1, slot, :unfinished)
+    + if oldest_end(slots[..at], id) is some(oldest) {
+      fault_if(is_in_order and not has_next, slot, :repeated_id(id, oldest))
+    } else {
+      []
+    }
+}
+
+spec fn fault_if(applies: Bool, slot: Slot, problem: Problem) -> [Fault] {
+  if applies { [Fault { index: slot.index, problem }] } else { [] }
+}
+
+spec fn starts_buffer(slots: [Slot], at: Int) -> Bool {
+  not (slots.get(at - 1) is some(previous) and buffers.has_next(previous))
+}
+
+// Whether a writable descriptor is linked to this one by an unbroken run of `next`.
+spec fn has_writable_before(slots: [Slot], at: Int) -> Bool {
+  at <= slots.size and any writable in 0..at {
+    buffers.is_writable(slots[writable]) and every i in writable..at { buffers.has_next(slots[i]) }
+  }
+}
+
+// The descriptor that ends the oldest buffer with this id.
+spec fn oldest_end(slots: [Slot], id: u16) -> Size? {
+  slots.first_where(slot => not buffers.has_next(slot) and slot.descriptor.id == id)?.index
+}
