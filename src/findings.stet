@@ -3,6 +3,8 @@ import ./faults { Fault }
 import ./ring { Ring }
 import ./validation { Verdict }
 
+part proofs/findings
+
 must not panic
 
 pub data Findings { verdict: Verdict, faults: List<Fault> }

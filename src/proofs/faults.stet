@@ -48,3 +48,43 @@ spec fn has_writable_before(slots: [Slot], at: Int) -> Bool {
 spec fn oldest_end(slots: [Slot], id: u16) -> Size? {
   slots.first_where(slot => not buffers.has_next(slot) and slot.descriptor.id == id)?.index
 }
+
+pub proof fn none_if_sound(slots: [Slot], is_in_order: Bool) {
+  claim (faults_before(slots, slots.size, is_in_order).size == 0)
+    == every at in 0..slots.size { is_sound(slots, at, is_in_order) }
+
+  none_before(slots, slots.size, is_in_order)
+}
+
+proof fn none_before(slots: [Slot], end: Int, is_in_order: Bool) {
+  require 0 <= end <= slots.size
+  decreases end
+  claim (faults_before(slots, end, is_in_order).size == 0)
+    == every at in 0..end { is_sound(slots, at, is_in_order) }
+
+  if end > 0 {
+    none_before(slots, end - 1, is_in_order)
+    if every at in 0..end - 1 { is_sound(slots, at, is_in_order) } {
+      prove (faults_at(slots, end - 1, is_in_order).size == 0)
+        == is_sound(slots, end - 1, is_in_order)
+    }
+  }
+}
+
+// A simpler test, which agrees with the rules up to the first fault. It looks back only one
+// descriptor in a chain.
+pub spec fn is_sound(slots: [Slot], at: Int, is_in_order: Bool) -> Bool {
+  slot = slots.get(at) else return false
+  Descriptor { id, length, .. } = slot.descriptor
+  is_chained = at > 0 and buffers.has_next(slots[at - 1])
+  not (buffers.is_readable(slot) and is_chained and buffers.is_writable(slots[at - 1]))
+    and (if buffers.is_indirect(slot) {
+      not is_chained and not buffers.has_next(slot) and length > 0 and length % 16 == 0
+    })
+    and if buffers.has_next(slot) {
+      at + 1 < slots.size
+    } else {
+      not is_in_order
+        or every i in 0..at { buffers.has_next(slots[i]) or slots[i].descriptor.id != id }
+    }
+}

@@ -42,11 +42,11 @@ pub proof fn device_is_not_misled(ring: Ring) {
   ) == (ring.device != ring.driver)
 }
 
-spec fn has_bits(descriptor: Descriptor, avail: Bool, used: Bool) -> Bool {
+pub spec fn has_bits(descriptor: Descriptor, avail: Bool, used: Bool) -> Bool {
   ((descriptor.flags & 0x0080) != 0) == avail and ((descriptor.flags & 0x8000) != 0) == used
 }
 
-spec fn is_one_step(from: Position, to: Position, ring_size: Int) -> Bool {
+pub spec fn is_one_step(from: Position, to: Position, ring_size: Int) -> Bool {
   if from.next + 1 == ring_size {
     to.next == 0 and to.wrap != from.wrap
   } else {
