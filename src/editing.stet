@@ -78,6 +78,11 @@ pub fn Session.run(edit self) -> Ring fails Stopped | io.Error {
 // Reads a text as the editor saved it. Error marks are comments, so they can stay in, and the
 // mistakes then have the text's own line numbers.
 pub fn parse_saved(saved: Str) -> Ring fails ring_text.Unreadable {
+  claim if succeeds { means(saved, result) }
+  claim every ring: Ring {
+    if means(saved, ring) { succeeds and result == ring }
+  }
+
   ring_text.parse(error_marks.without_byte_order_marks(saved))
 }
 

@@ -27,7 +27,6 @@ pub fn add(text: Str, mistakes: [Mistake]) -> Text {
 pub fn remove(text: Str) -> Text {
   claim result.bytes == ring_text.ended_lines(unmarked(lines_of(text)))
 
-  proof no_byte_order_mark_is_left(text)
   var plain = ""
   for at, line in without_byte_order_marks(text).lines() {
     invariant plain.bytes == ring_text.ended_lines(unmarked(lines_of(text)[..at]))
@@ -39,7 +38,12 @@ pub fn remove(text: Str) -> Text {
   plain
 }
 
-pub fn without_byte_order_marks(text: Str) -> Text { text.replace("\u{feff}", "") }
+pub fn without_byte_order_marks(text: Str) -> Text {
+  claim result.lines() == lines_of(text)
+
+  proof no_byte_order_mark_is_left(text)
+  text.replace("\u{feff}", "")
+}
 
 fn add_marks(edit marked: Text, place: Str, mistakes: [Mistake]) {
   for mistake in mistakes { marked.add("{mark} Error {place}: {mistake.problem}\n") }

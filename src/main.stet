@@ -51,6 +51,9 @@ claim before editing.keep_draft(_) {
   Console.print never called and io.print_error never called and io.report never called
 }
 
+// A listing never opens the editor or saves.
+claim before edit_snapshot(options) { not options.buffers }
+
 // No other code writes a file.
 claim never uses files except [
   files.read,
@@ -139,6 +142,16 @@ fn print_verdict(ring: Ring, is_in_order: Bool) -> Exit {
 }
 
 fn print_listing(ring: Ring, is_in_order: Bool) -> Exit {
+  claim result
+    == if findings.check(ring, is_in_order).is_consistent() {
+      Exit.consistent
+    } else {
+      :inconsistent
+    }
+
+  claim io.printed()
+    == ring_text.ended_lines(buffers.lines(ring) + findings.check(ring, is_in_order).full_report())
+
   found = findings.check(ring, is_in_order)
   for line in buffers.lines(ring) + found.full_report() { Console.print(line) }
   if found.is_consistent() { :consistent } else { :inconsistent }
@@ -196,6 +209,8 @@ fn edit_snapshot(options: Options) -> u8 {
     save returned _ and last print_verdict returned exit and result == exit.code
   }
 
+  claim before print_verdict(_, is_in_order) { is_in_order == options.in_order }
+
   path = options.file.path()
   out = options.out?.path()
   if out is some(other) {
@@ -240,6 +255,27 @@ fn read_ring(path: Path, is_text: Bool) -> Ring {
 }
 
 fn list_buffers(options: Options) -> u8 {
+  claim never uses files except [files.read]
+  claim never uses programs
+
+  // What's listed is the ring in the file.
+  claim before print_listing(ring, is_in_order) {
+    is_in_order == options.in_order
+      and last io.read returned bytes
+      and if options.text {
+        editing.means(bytes.utf8_lossy(), ring)
+      } else {
+        snapshot.holds(bytes, ring)
+      }
+  }
+
+  // It's listed in full, or else refused with nothing on standard output.
+  claim if result <= 1 {
+    last print_listing returned exit and result == exit.code
+  } else {
+    result == 2 and io.printed() == []
+  }
+
   path = options.file.path()
   ring = read_ring(path, options.text) catch e {
     return match e {

@@ -14,6 +14,11 @@ pub proof fn unchanged_text_gives_original_bytes(bytes: [u8], is_in_order: Bool)
   }
 }
 
+// A listing depends only on the ring, so a snapshot and its text get the same one.
+pub proof fn text_is_listed_as_its_snapshot(ring: Ring, is_in_order: Bool) {
+  claim parse_saved(opening_text(ring, is_in_order)) == ring
+}
+
 // Whether a text, just as the editor saved it, describes this ring.
 pub spec fn means(text: [u8], ring: Ring) -> Bool {
   ring_text.describe(error_marks.lines_of(text), ring)

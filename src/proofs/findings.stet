@@ -1,9 +1,18 @@
-// A correct driver and device are never blamed, however long they run, and in whatever order the
-// device finishes buffers.
+// The report leaves nothing out. And a correct driver and device are never blamed, however long
+// they run, and in whatever order the device finishes buffers.
 part of findings
 
 import ../buffers { Slot }
 import ../ring { Descriptor, Position }
+
+pub proof fn reports_end_with_the_faults(ring: Ring, is_in_order: Bool) {
+  spec found = check(ring, is_in_order)
+  spec verdict = validation.validate(ring)
+  spec fault_lines = faults.find(ring, is_in_order).map(fault => fault.line())
+  claim found.full_report() == verdict.lines() + fault_lines
+  claim found.report() == verdict.lines() + fault_lines[..min(1, fault_lines.size)]
+  claim found.is_consistent() == (verdict.is_consistent() and fault_lines.size == 0)
+}
 
 pub proof fn new_ring_passes(ring: Ring, is_in_order: Bool) {
   require ring.driver == Position { wrap: true, next: 0 }, ring.device == ring.driver
