@@ -2,7 +2,8 @@
 
 Opens a snapshot of a virtio packed descriptor ring as text in your editor. When you quit, it saves
 the snapshot again and names the first descriptor whose avail and used bits contradict the driver's
-wrap counter.
+wrap counter, and the first fault in a buffer that waits for the device. It can also list those
+buffers.
 
     stet build -o tmp/ringedit
 
@@ -12,6 +13,7 @@ wrap counter.
     tmp/ringedit ring.bin               # edits it in place, in $VISUAL or $EDITOR
     tmp/ringedit ring.bin -o tried.bin  # leaves ring.bin as it is
     VISUAL=true tmp/ringedit ring.bin   # only checks it
+    tmp/ringedit --buffers ring.bin     # lists the pending buffers, and every fault
 
 Here the driver's next index has been moved to 1, and descriptor 0 has been given some flags:
 
@@ -37,10 +39,11 @@ or the run gets a hangup or a termination signal, your text is kept in a file, w
 | Exit code | Meaning |
 |-|-|
 | 0 | The ring is consistent. |
-| 1 | A descriptor is named, or the device's position is impossible. The snapshot is still saved. |
-| 2 | The command line is wrong, or the snapshot is unreadable or invalid. |
+| 1 | There's a contradiction or a fault, or the device's position is impossible. An edit is still saved. |
+| 2 | The command line is wrong, or the snapshot or the file for `--text` is unreadable or invalid. |
 | 3 | The edit was canceled, or couldn't be finished or saved. |
 | 101 | In place of 0, if the report couldn't be written, as on a full disk. |
+| 141 | The listing's reader stopped early, as `head` does. |
 
 After a hangup or a termination signal, the run ends by that signal, once your text has been kept.
 While the editor is open, Ctrl-C goes to the editor.
@@ -53,6 +56,42 @@ While the editor is open, Ctrl-C goes to the editor.
 - If the device is ahead of the driver, the report says so, and no used bit is checked.
 
 The search starts at the driver's next index, and wraps around the ring.
+
+## Buffers and faults
+The pending descriptors go from the device's next index up to the driver's, wrapping around the
+ring. A buffer ends at a descriptor without `next`, and only that descriptor gives its id. If the
+last pending descriptor has `next`, its buffer is unfinished, and has no id. A descriptor with
+`indirect` is indirect, whatever its `write` bit. Any other is writable if it has `write`, and
+otherwise readable.
+
+Only pending descriptors have faults. They go oldest first, and within one descriptor in this order:
+1. `Descriptor N is readable but follows a writable one.` That's anywhere earlier in its buffer.
+2. `Descriptor N is indirect but is part of a chain.`
+3. `Descriptor N is indirect but its length isn't a positive multiple of 16.`
+4. `Descriptor N has next but is the last one offered.`
+5. `Descriptor N repeats buffer id I of descriptor M.` M ends the oldest pending buffer with that id.
+
+The fifth is a fault only with `--in-order`, which says that the device finishes buffers in the
+order offered. Other devices can leave finished buffers, and the tails of chains, among the pending
+descriptors, so don't give it for them. Indirect tables aren't captured, so they aren't checked.
+
+The first fault ends the report after an edit, and the one atop the editor's text. `--in-order`
+applies to both, and to the listing.
+
+## The listing
+`--buffers` needs no editor and writes no file, so it can't go with `-o`. It prints each pending
+buffer, oldest first, with the sum of its lengths of each sort. An unfinished buffer's id is `?`.
+Then come the count, and the report with every fault.
+
+    buffer 1 desc 4 to 4 readable 1514 writable 0 indirect 0
+    buffer ? desc 5 to 0 readable 16 writable 512 indirect 0
+    pending buffers 2 descriptors 3 of 6
+    No descriptor contradicts the driver's wrap counter.
+    Descriptor 0 has next but is the last one offered.
+
+With `--buffers --text`, the file is the editor's text, such as a kept text or a ring written by
+hand. If it's empty or can't be read, its errors go to standard error, with the file's own line
+numbers.
 
 ## The snapshot
 Every number is little-endian. An 8-byte header is followed by one descriptor for each slot.
@@ -81,15 +120,26 @@ Proved, for every input:
 - **The check.** It finds a descriptor exactly when there's a contradiction, and it finds the first.
 - **The report.** The index, wrap counter, bits, lap and pending state that it prints are that
   descriptor's. If you set the bits as it says, any descriptor that's named next is a later one. Of
-  the codes 0 and 1, it's 0 exactly when nothing contradicts and the device's position is possible.
-- **The rule.** A new ring passes the check, and still does after any correct step by the driver or
-  the device. A step writes or skips one descriptor and moves the index past it, so a capture that's
-  taken between the two, or partway through a chain, may be blamed. In a ring that passes, the
-  device's next descriptor looks available to it exactly when the driver has offered it.
+  the codes 0 and 1, it's 0 exactly when nothing contradicts, the device's position is possible and
+  there's no fault.
+- **The buffers.** Every pending descriptor is in exactly one listed buffer, and no other descriptor
+  is in any. The buffers go oldest first, and end as described above. Each line has its buffer's id,
+  its first and last descriptors and its exact sums, and the counts below them are right.
+- **The faults.** Those that are found are exactly those that the five rules give, in that order.
+  The report after an edit ends with the first, and the listing with them all.
+- **The listing.** It's of the ring in the bytes that were read, and with `--text` those are read
+  by the editor's rules. A snapshot's text gives the same ring, and so the same listing. A listing
+  writes no file and runs no program, and prints nothing on standard output if it's refused.
+- **The rule.** A new ring has no contradiction or fault, and still has none after any correct step
+  by the driver or the device, whichever buffer the device finishes. The driver's step writes a
+  whole buffer, the device's writes or skips one descriptor, and each then moves its index. So a
+  capture that's taken partway through a step may be blamed. With `--in-order`, the driver's new id
+  must also differ from each pending buffer's. In a ring that passes, the device's next descriptor
+  looks available to it exactly when the driver has offered it.
 - **Keeping your text.** When the program saves a copy of it, it does so before it prints any of its
   messages, so output that's stalled can't hold that up.
 - **Crashes.** No snapshot or text can crash the decoder, the text reader, the adding and removing
-  of error marks, or the check, short of running out of memory.
+  of error marks, the checks or the making of a listing, short of running out of memory.
 
 The proofs start at what the library returns from the file and from the editor, and stop at the
 bytes that are handed on to be saved. These are only tested:
@@ -98,7 +148,11 @@ bytes that are handed on to be saved. These are only tested:
 - that an unchanged snapshot isn't rewritten when `-o` names the snapshot itself;
 - that a refused text is reopened with your lines intact, and which errors are marked where;
 - that your text is kept after a failure, a signal or a closed pipe, and only you can read it;
-- the warning that the device is ahead, the other messages, and the other exit codes.
+- that a fault doesn't stop a snapshot from being opened or saved;
+- that `--buffers` refuses only a file that's unreadable or invalid, and the line numbers it gives;
+- that the largest ring is listed in about a second or less;
+- the wording of each fault, the report atop the editor's text, the warning that the device is
+  ahead, the other messages, and the other exit codes.
 
 Your text isn't kept after `kill -9`, a power cut, or an unusual signal such as SIGUSR1. If the
 editor was open, its own file may then be left in the temporary folder.
