@@ -37,7 +37,6 @@ pub fn list(ring: Ring) -> List<Buffer> {
     invariant 0 <= start <= at and slots_in(buffers) == slots[..start]
     invariant every i in start..at { has_next(slots[i]) }
     invariant if at == slots.size { start == at }
-    invariant every buffer in buffers { is_chain(buffer.slots) }
     invariant every i in 0..buffers.size {
       is_finished(buffers[i].slots) or (i + 1 == buffers.size and at == slots.size)
     }

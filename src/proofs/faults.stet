@@ -62,13 +62,7 @@ proof fn none_before(slots: [Slot], end: Int, is_in_order: Bool) {
   claim (faults_before(slots, end, is_in_order).size == 0)
     == every at in 0..end { is_sound(slots, at, is_in_order) }
 
-  if end > 0 {
-    none_before(slots, end - 1, is_in_order)
-    if every at in 0..end - 1 { is_sound(slots, at, is_in_order) } {
-      prove (faults_at(slots, end - 1, is_in_order).size == 0)
-        == is_sound(slots, end - 1, is_in_order)
-    }
-  }
+  if end > 0 { none_before(slots, end - 1, is_in_order) }
 }
 
 // A simpler test, which agrees with the rules up to the first fault. It looks back only one

@@ -39,9 +39,7 @@ pub proof fn offering_passes(before: Ring, after: Ring, chain: [Descriptor], is_
   spec earlier = buffers.pending(before)
   spec slots = buffers.pending(after)
   prove validation.backlog(after) == validation.backlog(before) + chain.size
-  prove every index in 0..after.size() { not validation.contradicts(after, index) } by {
-    prove not validation.contradicts(before, index)
-  }
+  prove every index in 0..after.size() { not validation.contradicts(after, index) }
 
   prove slots.size == earlier.size + chain.size
   prove every at in 0..earlier.size { slots[at] == earlier[at] }
@@ -65,7 +63,6 @@ pub proof fn using_passes(before: Ring, after: Ring, written: Descriptor, is_in_
   validation.using_passes(before, after, written)
   spec earlier = buffers.pending(before)
   spec slots = buffers.pending(after)
-  prove slots.size == earlier.size - 1
   prove every at in 0..slots.size { slots[at] == earlier[at + 1] }
   faults.none_if_sound(earlier, is_in_order)
   faults.none_if_sound(slots, is_in_order)
