@@ -19,13 +19,6 @@ None.
 ## Other rules that a user would notice
 - The device's next index is its own: the place where it will write its next used descriptor. It
   isn't the driver's later view of that, such as Linux's `last_used_idx`.
-- A capture is taken between whole chains. One that's taken partway through a chain may be blamed.
-- The pending descriptors make up buffers, from the device's next index on. A buffer ends at a
-  descriptor without `next`, which gives its id, or else unfinished at the last pending descriptor.
-- A pending descriptor has a fault if it's readable after a writable one in its buffer, indirect in
-  a chain, indirect with a length that isn't a positive multiple of 16, or the last and has `next`.
-  With `--in-order`, it also has one if it ends a buffer with an older pending buffer's id.
-- A fault turns exit code 0 into 1. The report ends with the first, or with all after `--buffers`.
 - `--buffers --text` reads a file as if the editor had saved it, so byte order marks and `#!` lines
   are ignored, and a comment needn't be UTF-8. Its errors count every line of the file, even `#!`
   lines. An empty file's error is that the `size` line is missing.
