@@ -69,7 +69,7 @@ Only pending descriptors have faults. They go oldest first, and within one descr
 2. `Descriptor N is indirect but is part of a chain.`
 3. `Descriptor N is indirect but its length isn't a positive multiple of 16.`
 4. `Descriptor N has next but is the last one offered.`
-5. `Descriptor N repeats buffer id I of descriptor M.` M ends the oldest pending buffer with that id.
+5. `Descriptor N repeats buffer id I of descriptor M.` M ends the oldest pending buffer with id I.
 
 The fifth is a fault only with `--in-order`, which says that the device finishes buffers in the
 order offered. Other devices can leave finished buffers, and the tails of chains, among the pending
