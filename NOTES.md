@@ -1,7 +1,11 @@
 # Notes
 
 ## Open questions about the spec
-None.
+- How should a descriptor be shown if it has no flags, but its address, length or id isn't 0? The
+  ticket asks for `desc N empty` whenever no flag is set. But that line stands for all zeros, so
+  quitting without a change would wipe those fields, against rule 1 and SPEC.md. Such a descriptor
+  is real: a device on a lap with wrap counter 0 clears avail and used when it finishes a buffer. So
+  it keeps the long form, and only one that's all zeros is shown as `empty`.
 
 ## Rules that must always hold
 1. If I change nothing in the text, I get my original bytes back exactly.
@@ -15,6 +19,9 @@ None.
 7. Every pending descriptor is in exactly one listed buffer, and no other descriptor is in any.
 8. A snapshot and its text get the same listing, and listing changes no file.
 9. A fault never stops a snapshot from being opened or saved.
+10. A text saves the same bytes, and gets the same report and listing, whether it says `empty` or
+    spells out the zeros.
+11. Every text that could be read before there was `empty` is still read as the same ring.
 
 ## Other rules that a user would notice
 - The device's next index is its own: the place where it will write its next used descriptor. It
@@ -29,6 +36,7 @@ None.
 - The text's lines go in a fixed order: size, driver, device, and the descriptors from 0. To resize
   the ring, change the size and add or delete descriptors to match.
 - Numbers are decimal, or hexadecimal after `0x`. Names are in lower case, and `#` starts a comment.
+- The error for a malformed descriptor's line, such as `desc 1 empty avail`, quotes the long form.
 - Flag bits that virtio doesn't define are kept, and go by number, as in `bit3`.
 - Lines that can't be read are reported first. Ranges and order are checked once they all can be.
 - A line that starts with `#!` is taken for an error mark, and is removed, even if the user wrote
