@@ -4,6 +4,7 @@
 //   driver wrap 1 next 2
 //   device wrap 1 next 1
 //   desc 0 addr 0x0000000000001000 len 1500 id 2 flags write avail used
+//   desc 1 empty
 import ./ring { Descriptor, Flag, Position }
 
 part proofs/entry
@@ -15,6 +16,9 @@ pub type Entry =
   | driver(Position)
   | device(Position)
   | descriptor(index: u16, descriptor: Descriptor)
+
+// What `desc N empty` stands for.
+const empty_descriptor = Descriptor { address: 0, length: 0, id: 0, flags: 0 }
 
 // Why a line can't be read.
 pub type BadLine =
@@ -115,6 +119,8 @@ fn parse_words(words: [Str]) -> Entry fails BadLine {
     ["size", size] => :size(u16(parse_number("size", size, 0xffff)))
     ["driver", "wrap", wrap, "next", next] => :driver(parse_position(wrap, next))
     ["device", "wrap", wrap, "next", next] => :device(parse_position(wrap, next))
+    ["desc", index, "empty"] =>
+      :descriptor(u16(parse_number("desc", index, 0xffff)), empty_descriptor)
     ["desc", index, "addr", address, "len", length, "id", id, "flags", ..] => :descriptor(
       u16(parse_number("desc", index, 0xffff)),
       Descriptor {

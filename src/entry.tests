@@ -48,6 +48,7 @@ test "a number that's malformed or too large for its field is refused" {
   expect parse("size {word}") fails :bad_number("size", _, 0xffff)
   expect parse("driver wrap 1 next {word}") fails :bad_number("next", _, 0xffff)
   expect parse("desc {word} addr 0 len 0 id 0 flags") fails :bad_number("desc", _, 0xffff)
+  expect parse("desc {word} empty") fails :bad_number("desc", _, 0xffff)
   expect parse("desc 0 addr 0 len 0 id {word} flags") fails :bad_number("id", _, 0xffff)
   expect parse("device wrap 2 next 0") fails :bad_number("wrap", "2", 1)
   expect parse("desc 0 addr 0 len 0x100000000 id 0 flags") fails :bad_number("len", _, _)
@@ -60,4 +61,25 @@ test "a line of the wrong form is refused" {
   expect parse("driver next 1 wrap 1") fails :wrong_form(:driver)
   expect parse("desc 0 addr 0 len 0 id 0") fails :wrong_form(:desc)
   expect parse("{before_flags} avail usde") fails :unknown_flag("usde")
+}
+
+const zeros = Descriptor { address: 0, length: 0, id: 0, flags: 0 }
+
+test "empty stands for zeros, with any descriptor's number, spacing and comment" {
+  line = each(
+    "desc 7 empty",
+    " \tdesc\t0x7   empty  # spare",
+    "desc 07 empty# avail",
+    "desc 7 addr 0 len 0 id 0 flags",
+  )
+
+  expect parse(line) == :descriptor(7, zeros)
+  expect parse("desc 65535 empty") == :descriptor(0xffff, zeros)
+}
+
+test "empty is in lower case, ends its line, and isn't a flag" {
+  rest = each("0 Empty", "0 EMPTY", "empty", "0 empty avail", "0 empty empty", "0 empty flags")
+  expect parse("desc {rest}") fails :wrong_form(:desc)
+  expect parse("desc 0 empty addr 0 len 0 id 0 flags") fails :wrong_form(:desc)
+  expect parse("desc 0 addr 0 len 0 id 0 flags empty") fails :unknown_flag("empty")
 }

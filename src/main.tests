@@ -752,3 +752,123 @@ test "a snapshot and its text get the same listing, and an edit's exit code" (
     expect run_command("--buffers --text {option} seen") == listed
   })
 }
+
+test "a ring of empty descriptors is listed" with scenarios {
+  text = """
+    size 2
+    driver wrap 1 next 0
+    device wrap 1 next 0
+    desc 0 empty
+    desc 1 empty
+
+    """
+  listing = """
+    pending buffers 0 descriptors 0 of 2
+    No descriptor contradicts the driver's wrap counter.
+
+    """
+  expect_listing("", text, 0, listing)
+}
+
+test "one text may mix empty descriptors with the long form" with scenarios {
+  text = """
+    size 5
+    driver wrap 1 next 2
+    device wrap 1 next 0
+    desc 0 addr 0x1000 len 16 id 0 flags next avail
+    desc 1 addr 0x2000 len 512 id 3 flags write avail
+      desc\t0x2   empty  # spare
+    desc 3 addr 0 len 0 id 0 flags
+    desc 4 empty# last
+
+    """
+  listing = """
+    buffer 3 desc 0 to 1 readable 16 writable 512 indirect 0
+    pending buffers 1 descriptors 2 of 5
+    No descriptor contradicts the driver's wrap counter.
+
+    """
+  expect_listing("", text, 0, listing)
+}
+
+test "an empty descriptor that's pending is checked, and ends its chain" with scenarios {
+  text = """
+    size 3
+    driver wrap 1 next 2
+    device wrap 1 next 0
+    desc 0 addr 0x1000 len 512 id 2 flags next write avail
+    desc 1 empty
+    desc 2 empty
+
+    """
+  listing = """
+    buffer 0 desc 0 to 1 readable 0 writable 512 indirect 0
+    pending buffers 1 descriptors 2 of 3
+    Descriptor 1 contradicts the driver's wrap counter, 1: it has avail=0 used=0.
+    It's below the driver's next index, so it's from this lap and needs avail=1.
+    The device hasn't reached it, so it needs used=0.
+    Descriptor 1 is readable but follows a writable one.
+
+    """
+  expect_listing("", text, 1, listing)
+}
+
+test "an empty descriptor that's pending is a buffer with id 0" with scenarios {
+  text = """
+    size 3
+    driver wrap 0 next 1
+    device wrap 1 next 2
+    desc 0 empty
+    desc 1 addr 0x2000 len 60 id 1 flags avail used
+    desc 2 empty
+
+    """
+  listing = """
+    buffer 0 desc 2 to 2 readable 0 writable 0 indirect 0
+    buffer 0 desc 0 to 0 readable 0 writable 0 indirect 0
+    pending buffers 2 descriptors 2 of 3
+    Descriptor 2 contradicts the driver's wrap counter, 0: it has avail=0 used=0.
+    It's at or past the driver's next index, so it's from the previous lap and needs avail=1.
+    The device hasn't reached it, so it needs used=0.
+    Descriptor 0 repeats buffer id 0 of descriptor 2.
+
+    """
+  expect_listing("--in-order", text, 1, listing)
+}
+
+test "a misused or misnumbered empty is an error on its line" with scenarios {
+  (size, descriptors, error) = each(
+    (
+      2,
+      "desc 0 empty\ndesc 1 empty avail\n",
+      "line 5: expected `desc N addr N len N id N flags NAME...`",
+    ),
+    (
+      2,
+      "desc 0 addr 0 len 0 id 0 flags empty\ndesc 1 empty\n",
+      "line 4: `empty` isn't a flag. The flags are next, write, indirect, avail, used, bit3 to bit6 and bit8 to bit14",
+    ),
+    (
+      3,
+      "desc 0 empty\ndesc 1 empty\ndesc 3 empty\n",
+      "line 6: expected descriptor 2, since they go in order from 0",
+    ),
+  )
+
+  text = "size {size}\ndriver wrap 1 next 0\ndevice wrap 1 next 0\n{descriptors}"
+  with_file("ring.txt", text, () => {
+    expect run_command("--buffers --text ring.txt") == refused(2, error)
+  })
+}
+
+test "a descriptor that's emptied in the editor is saved and checked as zeros" with scenarios {
+  spelling = each("empty", "addr 0 len 0 id 0 flags")
+  with_editor(["addr 0x0000000000002000 len 64 id 1 flags avail>{spelling}"], () => {
+    expect run_command("ring.bin") == CommandResult {
+      exit_code: 1,
+      stdout: marked_used_report.replace("avail=1 used=1", "avail=0 used=0"),
+    }
+
+    expect read_file_bytes("ring.bin") == concat([sample_bytes()[..24], List.filled(32, u8(0))])
+  })
+}

@@ -40,18 +40,34 @@ spec fn spells(words: [[u8]], entry: Entry) -> Bool {
     :size(size) => words.size == 2 and words[0] == "size" and is_number(words[1], size)
     :driver(position) => spells_position(words, position) and words[0] == "driver"
     :device(position) => spells_position(words, position) and words[0] == "device"
-    :descriptor(index, descriptor) => words.size >= 9
-      and words[0] == "desc"
-      and is_number(words[1], index)
-      and words[2] == "addr"
-      and is_number(words[3], descriptor.address)
-      and words[4] == "len"
-      and is_number(words[5], descriptor.length)
-      and words[6] == "id"
-      and is_number(words[7], descriptor.id)
-      and words[8] == "flags"
-      and flags_named(words[9..]) == descriptor.flags
+    :descriptor(index, descriptor) => spells_in_full(words, index, descriptor)
+      or (spells_empty(words, index) and is_all_zeros(descriptor))
   }
+}
+
+spec fn spells_in_full(words: [[u8]], index: Int, descriptor: Descriptor) -> Bool {
+  words.size >= 9
+    and words[0] == "desc"
+    and is_number(words[1], index)
+    and words[2] == "addr"
+    and is_number(words[3], descriptor.address)
+    and words[4] == "len"
+    and is_number(words[5], descriptor.length)
+    and words[6] == "id"
+    and is_number(words[7], descriptor.id)
+    and words[8] == "flags"
+    and flags_named(words[9..]) == descriptor.flags
+}
+
+spec fn spells_empty(words: [[u8]], index: Int) -> Bool {
+  words.size == 3 and words[0] == "desc" and is_number(words[1], index) and words[2] == "empty"
+}
+
+spec fn is_all_zeros(descriptor: Descriptor) -> Bool {
+  descriptor.address == 0
+    and descriptor.length == 0
+    and descriptor.id == 0
+    and descriptor.flags == 0
 }
 
 spec fn spells_position(words: [[u8]], position: Position) -> Bool {
