@@ -76,6 +76,8 @@ fn words_of(entry: Entry) -> List<Text> {
     :size(size) => ["size", "{size}"]
     :driver(position) => ["driver", "wrap", "{Int(position.wrap)}", "next", "{position.next}"]
     :device(position) => ["device", "wrap", "{Int(position.wrap)}", "next", "{position.next}"]
+    // Having no flags isn't enough, since the other fields have to be read back too.
+    :descriptor(index, descriptor) if descriptor == empty_descriptor => ["desc", "{index}", "empty"]
     :descriptor(index, descriptor) => {
       Descriptor { address, length, id, .. } = descriptor
       fields: List<Text> = [

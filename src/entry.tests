@@ -83,3 +83,15 @@ test "empty is in lower case, ends its line, and isn't a flag" {
   expect parse("desc 0 empty addr 0 len 0 id 0 flags") fails :wrong_form(:desc)
   expect parse("desc 0 addr 0 len 0 id 0 flags empty") fails :unknown_flag("empty")
 }
+
+test "a descriptor is shown as empty only if it's all zeros" {
+  (descriptor, shown) = each(
+    (zeros, "empty"),
+    (Descriptor { ..zeros, address: 1 }, "addr 0x0000000000000001 len 0 id 0 flags"),
+    (Descriptor { ..zeros, length: 1 }, "addr 0x0000000000000000 len 1 id 0 flags"),
+    (Descriptor { ..zeros, id: 1 }, "addr 0x0000000000000000 len 0 id 1 flags"),
+    (Descriptor { ..zeros, flags: 0x0008 }, "addr 0x0000000000000000 len 0 id 0 flags bit3"),
+  )
+
+  expect format(:descriptor(7, descriptor)) == "desc 7 {shown}"
+}

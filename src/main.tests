@@ -529,7 +529,7 @@ test "--buffers reports every fault" with scenarios {
 }
 
 // Offers descriptor 2 as well, with the id of the buffer that's already pending.
-const repeat_id = "1 next 2>0 next 0;id 0 flags>id 1 flags avail"
+const repeat_id = "1 next 2>0 next 0;2 empty>2 addr 0 len 0 id 1 flags avail"
 const repeated_id = "Descriptor 2 repeats buffer id 1 of descriptor 1.\n"
 
 test "a repeated id is in each report with --in-order, and in none without" with scenarios {
@@ -870,5 +870,24 @@ test "a descriptor that's emptied in the editor is saved and checked as zeros" w
     }
 
     expect read_file_bytes("ring.bin") == concat([sample_bytes()[..24], List.filled(32, u8(0))])
+  })
+}
+
+test "a new ring opens as empty descriptors" with scenarios {
+  with_editor([""], () => {
+    write_file("ring.bin", concat([[2, 0, 1, 1], List.filled(36, u8(0))]))
+    expect run_command("ring.bin") == CommandResult { stdout: all_clear }
+    expect seen().ends_with("\ndevice wrap 1 next 0\ndesc 0 empty\ndesc 1 empty\n")
+  })
+}
+
+test "an unchanged text keeps the address, length or id of a descriptor without flags"
+    with scenarios {
+  var bytes = sample_bytes()
+  bytes[each(40, 48, 52)] = 1
+  with_editor([""], () => {
+    write_file("ring.bin", bytes)
+    expect run_command("ring.bin") == CommandResult { stdout: all_clear }
+    expect read_file_bytes("ring.bin") == bytes
   })
 }

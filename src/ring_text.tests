@@ -16,6 +16,11 @@ test "the text, worked by hand" {
   expect parse(sample_text) == sample_ring()
 }
 
+test "a text from before there was `empty` is read as the same ring" {
+  text = sample_text.replace("empty", "addr 0x0000000000000000 len 0 id 0 flags")
+  expect parse(text) == sample_ring()
+}
+
 test "an unchanged text gives back the snapshot's bytes" (parts: RingParts, comment: Text) {
   bytes = snapshot.encode(parts.ring())
   expect snapshot.encode(parse(format(snapshot.decode(bytes), comment))) == bytes

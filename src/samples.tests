@@ -51,7 +51,7 @@ pub const sample_text = """
   device wrap 1 next 1
   desc 0 addr 0x1122334455667788 len 1500 id 2 flags write avail used
   desc 1 addr 0x0000000000002000 len 64 id 1 flags avail
-  desc 2 addr 0x0000000000000000 len 0 id 0 flags
+  desc 2 empty
 
   """
 

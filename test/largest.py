@@ -50,3 +50,15 @@ assert result.stderr.count("expected `desc") == SIZE
 
 result = run(snapshot(set()) + b"\0", "true")
 assert result.returncode == 2, result
+
+# A new ring is shown as all empty.
+new = struct.pack("<HBBHH", SIZE, 1, 1, 0, 0) + bytes(16 * SIZE)
+result = run(new, """sh -c 'cp "$0" shown.txt'""")
+assert result.returncode == 0 and Path("out.bin").read_bytes() == new, result
+shown = Path("shown.txt").read_text().splitlines()
+assert shown[-SIZE:] == [f"desc {index} empty" for index in range(SIZE)]
+
+# It saves the same bytes if every other line is spelled out.
+Path("out.bin").unlink()
+result = run(new, "sed -i '/^desc .*[02468] /s/empty/addr 0 len 0 id 0 flags/'")
+assert result.returncode == 0 and Path("out.bin").read_bytes() == new, result

@@ -40,7 +40,8 @@ test "$(ls -il ring.bin)" = "$before"
 
 # This editor misspells a flag, and corrects it when it's shown the error.
 cat > editor.sh <<'END'
-if grep -q '^#! Error.*`avial`' "$1"; then change='s/avial/avail/'; else change='/^desc 1/s/$/ avial/'; fi
+change='/^desc 1/s/empty/addr 0 len 0 id 0 flags avial/'
+if grep -q '^#! Error.*`avial`' "$1"; then change='s/avial/avail/'; fi
 sed "$change" "$1" > edited.txt && cp edited.txt "$1"
 END
 expect_exit 1 env EDITOR="sh editor.sh" "$PROGRAM" ring.bin

@@ -15,7 +15,7 @@ from pathlib import Path
 ORIGINAL = struct.pack("<HBBHH", 8192, 1, 1, 0, 0) + bytes(16 * 8192)
 
 # Pieces of an editor, which is a shell script.
-CHANGE = """sed -i 's/len 0/len 77/' "$1"\n"""
+CHANGE = """sed -i '/^desc/s/empty/addr 0 len 77 id 0 flags/' "$1"\n"""
 SPOIL_ONCE = """grep -q sise "$1" || exec sed -i 's/^size/sise/' "$1"\n"""
 STAY_OPEN = "touch ready; exec sleep 60\n"
 
