@@ -15,6 +15,7 @@ const instructions = """
   Change the ring, then save and quit. To cancel, delete all of this text.
   Numbers are decimal, or hexadecimal after 0x. A flag is set if it's listed.
   The flags are next, write, indirect, avail and used, and the other bits go by number, as in bit3.
+  `desc N empty` is short for `desc N addr 0 len 0 id 0 flags`.
   """
 
 // Why the editor gave no ring.

@@ -277,12 +277,12 @@ test "leaving the errors as they are gives up" with scenarios {
     outcome = run_command("ring.bin")
     expect outcome.exit_code == 3 and outcome.stdout == ""
     expect outcome.stderr.lines()[..2] == [
-      "ringedit: line 10: the buffer id, 3, isn't below the ring size, 3",
+      "ringedit: line 11: the buffer id, 3, isn't below the ring size, 3",
       "ringedit: nothing was saved: the text still has errors",
     ]
 
     expect outcome.stderr.lines().size == 3
-    expect draft_of(outcome).lines()[9]
+    expect draft_of(outcome).lines()[10]
       == "desc 0 addr 0x1122334455667788 len 1500 id 3 flags write avail used"
     expect read_file_bytes("ring.bin") == sample_bytes()
   })
@@ -873,11 +873,26 @@ test "a descriptor that's emptied in the editor is saved and checked as zeros" w
   })
 }
 
-test "a new ring opens as empty descriptors" with scenarios {
+test "a new ring opens as empty descriptors, below instructions that explain them" with scenarios {
+  text = """
+    # Change the ring, then save and quit. To cancel, delete all of this text.
+    # Numbers are decimal, or hexadecimal after 0x. A flag is set if it's listed.
+    # The flags are next, write, indirect, avail and used, and the other bits go by number, as in bit3.
+    # `desc N empty` is short for `desc N addr 0 len 0 id 0 flags`.
+    #
+    # Before your changes:
+    # No descriptor contradicts the driver's wrap counter.
+    size 2
+    driver wrap 1 next 0
+    device wrap 1 next 0
+    desc 0 empty
+    desc 1 empty
+
+    """
   with_editor([""], () => {
     write_file("ring.bin", concat([[2, 0, 1, 1], List.filled(36, u8(0))]))
     expect run_command("ring.bin") == CommandResult { stdout: all_clear }
-    expect seen().ends_with("\ndevice wrap 1 next 0\ndesc 0 empty\ndesc 1 empty\n")
+    expect seen() == text
   })
 }
 
