@@ -71,6 +71,7 @@ pub fn parse(line: Str) -> Entry? fails BadLine {
 
 fn words_of(entry: Entry) -> List<Text> {
   claim spells(result, entry) and every word in result { is_word(word) }
+  claim is_shortest(result, entry)
 
   match entry {
     :size(size) => ["size", "{size}"]

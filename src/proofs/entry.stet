@@ -23,7 +23,16 @@ spec fn words_before_comment(line: [u8]) -> [[u8]] { line[..line.find_or_end('#'
 
 // What `format` promises about a line.
 pub spec fn is_line_for(line: [u8], entry: Entry) -> Bool {
-  is_plain(line) and spells(line.word_list(), entry)
+  is_plain(line) and spells(line.word_list(), entry) and is_shortest(line.word_list(), entry)
+}
+
+// Whether a descriptor says `empty` exactly when it's all zeros.
+spec fn is_shortest(words: [[u8]], entry: Entry) -> Bool {
+  if entry is :descriptor(index, descriptor) {
+    spells_empty(words, index) == is_all_zeros(descriptor)
+  } else {
+    true
+  }
 }
 
 // Whether the text is printable ASCII with no comment.
