@@ -79,6 +79,19 @@ spec fn is_all_zeros(descriptor: Descriptor) -> Bool {
     and descriptor.flags == 0
 }
 
+// Whether one line is `desc N empty`, and the other is `desc N addr 0 len 0 id 0 flags`.
+pub spec fn is_short_for(short: [u8], long: [u8]) -> Bool {
+  words_before_comment(short) is ["desc", number, "empty"]
+    and words_before_comment(long) is ["desc", same, "addr", "0", "len", "0", "id", "0", "flags"]
+    and number == same
+}
+
+pub proof fn both_forms_say_the_same(short: [u8], long: [u8]) {
+  require is_short_for(short, long)
+  claim not says_nothing(short) and not says_nothing(long)
+  claim every entry: Entry { says(short, entry) == says(long, entry) }
+}
+
 spec fn spells_position(words: [[u8]], position: Position) -> Bool {
   words.size == 5
     and words[1] == "wrap"

@@ -18,6 +18,21 @@ pub proof fn unchanged_text_gives_original_bytes(bytes: [u8], comment: Str) {
   if snapshot.decode(bytes) returns ring { parsing_undoes_formatting(ring, comment) }
 }
 
+// Writing out the zeros of a line that says `empty` changes neither whether a text can be read, nor
+// its ring. What's saved, reported and listed depends only on that ring.
+pub proof fn empty_means_the_same_as_zeros(
+  before: [[u8]],
+  short: [u8],
+  long: [u8],
+  after: [[u8]],
+  ring: Ring,
+) {
+  require entry.is_short_for(short, long)
+  claim describe(before + [short] + after, ring) == describe(before + [long] + after, ring)
+
+  entry.both_forms_say_the_same(short, long)
+}
+
 // Whether the lines, apart from those that are blank or only a comment, say the ring's size, its
 // driver, its device and each of its descriptors, in that order, and nothing else.
 pub spec fn describe(lines: [[u8]], ring: Ring) -> Bool {
