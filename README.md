@@ -21,13 +21,18 @@ Here the driver's next index has been moved to 1, and descriptor 0 has been give
     driver wrap 1 next 1
     device wrap 1 next 0
     desc 0 addr 0x0000000000000000 len 0 id 0 flags write avail used
-    desc 1 addr 0x0000000000000000 len 0 id 0 flags
+    desc 1 empty
 
 Saving that prints:
 
     Descriptor 0 contradicts the driver's wrap counter, 1: it has avail=1 used=1.
     It's below the driver's next index, so it's from this lap and needs avail=1.
     The device hasn't reached it, so it needs used=0.
+
+`desc N empty` is short for `desc N addr 0 len 0 id 0 flags`, and a descriptor that's all zeros is
+shown that way. Any other is shown in full, even if it has no flags, so that nothing in it is lost.
+You can write either form, in the editor or for `--text`. `empty` isn't a flag, and only a comment
+may follow it, so to fill a descriptor in, replace that word with the fields.
 
 The editor's command has to wait until you've finished, as `code --wait` does. It shares the
 program's input and output, so don't redirect those if it runs in the terminal.
@@ -110,9 +115,12 @@ Proved, for every input:
   any other text that describes the same ring.
 - **A changed text.** It's accepted exactly when, apart from comments, blank lines and byte order
   marks, it gives a ring's size, driver, device and descriptors in order, and nothing else. The ring
-  that comes back has just the numbers and flags that are written there, and the flags' names stand
-  for virtio's bits. Removing the error marks changes none of this. A refusal has at least one
-  error.
+  that comes back has just the numbers and flags that are written there, with zeros for `empty`, and
+  the flags' names stand for virtio's bits. Removing the error marks changes none of this. A refusal
+  has at least one error.
+- **Empty descriptors.** When a ring is turned into text, a descriptor says `empty` exactly when
+  it's all zeros. Writing out those zeros changes neither whether a text is accepted nor its ring,
+  and so not what's saved, reported or listed.
 - **What's saved.** The bytes that go to be saved, and the ring that's checked, are those of the
   text that the editor last returned. So a text that can't be read is never saved. Without `-o`, an
   unchanged snapshot isn't written. The exit code is 0 or 1 only after the save has reported success
@@ -151,8 +159,8 @@ bytes that are handed on to be saved. These are only tested:
 - that a fault doesn't stop a snapshot from being opened or saved;
 - that `--buffers` refuses only a file that's unreadable or invalid, and the line numbers it gives;
 - that the largest ring is listed in about a second or less;
-- the wording of each fault, the report atop the editor's text, the warning that the device is
-  ahead, the other messages, and the other exit codes.
+- the wording of each fault, the instructions and the report atop the editor's text, the warning
+  that the device is ahead, the other messages, and the other exit codes.
 
 Your text isn't kept after `kill -9`, a power cut, or an unusual signal such as SIGUSR1. If the
 editor was open, its own file may then be left in the temporary folder.
