@@ -108,44 +108,44 @@ Every number is little-endian. An 8-byte header is followed by one descriptor fo
 
 ## What's proved, and what's only tested
 Proved, for every input:
-- **The snapshot.** It's accepted exactly when it has the layout above, its counters are 0 or 1, and
+- **The snapshot.** It's decoded exactly when it has the layout above, its counters are 0 or 1, and
   every index and buffer id is below the ring size. A ring that's read from text is in range too.
-- **An unchanged text.** The editor first gets a text that describes the snapshot that was read.
-  Removing error marks from that text, reading it and encoding it gives the original bytes. So does
-  any other text that describes the same ring.
-- **A changed text.** It's accepted exactly when, apart from comments, blank lines and byte order
-  marks, it gives a ring's size, driver, device and descriptors in order, and nothing else. The ring
-  that comes back has just the numbers and flags that are written there, with zeros for `empty`, and
-  the flags' names stand for virtio's bits. Removing the error marks changes none of this. A refusal
-  has at least one error.
+- **An unchanged text.** The editor first gets a text that describes the snapshot that was read. If
+  you leave that as it is, or it still describes the same ring, you get the original bytes.
+- **A changed text.** It's accepted exactly when it gives a ring's size, driver, device and
+  descriptors in order, and nothing else. Comments, error marks, blank lines and byte order marks
+  don't count. The ring has just the numbers and flags that you wrote, with zeros for `empty`, and
+  the flags' names stand for virtio's bits. A refusal has at least one error.
 - **Empty descriptors.** When a ring is turned into text, a descriptor says `empty` exactly when
-  it's all zeros. Writing out those zeros changes neither whether a text is accepted nor its ring,
-  and so not what's saved, reported or listed.
-- **What's saved.** The bytes that go to be saved, and the ring that's checked, are those of the
-  text that the editor last returned. So a text that can't be read is never saved. Without `-o`, an
-  unchanged snapshot isn't written. The exit code is 0 or 1 only after the save has reported success
-  and the ring has been checked.
+  it's all zeros. If you write out those zeros, the text is still accepted or refused as before, and
+  gives the same ring to save, check or list.
+- **What's saved.** The ring that's saved and checked is the one in the text that the editor last
+  returned. So a text that can't be read is never saved. Without `-o`, an unchanged snapshot isn't
+  written. An edit ends with the code 0 or 1 only after the save has reported success and the ring
+  has been checked.
 - **The check.** It finds a descriptor exactly when there's a contradiction, and it finds the first.
-- **The report.** The index, wrap counter, bits, lap and pending state that it prints are that
-  descriptor's. If you set the bits as it says, any descriptor that's named next is a later one. Of
-  the codes 0 and 1, it's 0 exactly when nothing contradicts, the device's position is possible and
-  there's no fault.
+  A ring passes exactly when there's no contradiction or fault and the device's position is
+  possible.
+- **The report.** What it says of a contradiction is true of that descriptor: its index, the wrap
+  counter, its bits, its lap and whether it's pending. If you set the bits as it says, the next
+  contradiction, if any, is further on in the search.
 - **The buffers.** Every pending descriptor is in exactly one listed buffer, and no other descriptor
   is in any. The buffers go oldest first, and end as described above. Each line has its buffer's id,
   its first and last descriptors and its exact sums, and the counts below them are right.
 - **The faults.** Those that are found are exactly those that the five rules give, in that order.
-  The report after an edit ends with the first, and the listing with them all.
-- **The listing.** It's of the ring in the bytes that were read, and with `--text` those are read
-  by the editor's rules. A snapshot's text gives the same ring, and so the same listing. A listing
-  writes no file and runs no program, and prints nothing on standard output if it's refused.
-- **The rule.** A new ring has no contradiction or fault, and still has none after any correct step
-  by the driver or the device, whichever buffer the device finishes. The driver's step writes a
-  whole buffer, the device's writes or skips one descriptor, and each then moves its index. So a
-  capture that's taken partway through a step may be blamed. With `--in-order`, the driver's new id
-  must also differ from each pending buffer's. In a ring that passes, the device's next descriptor
-  looks available to it exactly when the driver has offered it.
-- **Keeping your text.** When the program saves a copy of it, it does so before it prints any of its
-  messages, so output that's stalled can't hold that up.
+  The report after an edit ends with a line for the first, and the listing with a line for each.
+- **The listing.** It's of the ring in the file, which `--text` reads by the editor's rules. So a
+  snapshot and its text get the same listing. A listing writes no file and runs no program, and
+  prints nothing on standard output if it's refused.
+- **A correct driver and device aren't blamed.** A new ring passes, and still does after any correct
+  step by either, whichever buffer the device finishes. In one step, the driver writes a whole
+  buffer, or the device writes or skips one descriptor, and then it moves its index. A capture
+  that's taken partway through a step may be blamed. With `--in-order`, the driver must also give
+  each new buffer an id that no pending buffer has.
+- **The device isn't misled.** In a ring that passes, the device's next descriptor looks available
+  to it exactly when the driver has offered it.
+- **Keeping your text.** If the program saves a copy of your text, it does so before it prints any
+  message, so stalled output can't hold that up.
 - **Crashes.** No snapshot or text can crash the decoder, the text reader, the adding and removing
   of error marks, the checks or the making of a listing, short of running out of memory.
 
@@ -154,13 +154,15 @@ bytes that are handed on to be saved. These are only tested:
 - that the right file gets those bytes and nothing else, even through links and pipes, and that a
   crash, a failing disk or a second run doesn't damage it;
 - that an unchanged snapshot isn't rewritten when `-o` names the snapshot itself;
-- that a refused text is reopened with your lines intact, and which errors are marked where;
+- that the command goes on to open, save or list every valid ring, even one with a fault;
+- which exit code each outcome gets, including 0 for a ring that passes and 1 for one that doesn't;
+- what a fault's line says, including the descriptors and the id that it names;
+- that the instructions and the report atop the editor's text are right;
+- that a refused text is reopened with your lines intact, and which errors are given for which
+  lines, in the editor or with `--text`;
 - that your text is kept after a failure, a signal or a closed pipe, and only you can read it;
-- that a fault doesn't stop a snapshot from being opened or saved;
-- that `--buffers` refuses only a file that's unreadable or invalid, and the line numbers it gives;
 - that the largest ring is listed in about a second or less;
-- the wording of each fault, the instructions and the report atop the editor's text, the warning
-  that the device is ahead, the other messages, and the other exit codes.
+- the warning that the device is ahead, and the other messages.
 
 Your text isn't kept after `kill -9`, a power cut, or an unusual signal such as SIGUSR1. If the
 editor was open, its own file may then be left in the temporary folder.
