@@ -79,6 +79,18 @@ for number in signal.SIGHUP, signal.SIGTERM:
         assert ended_by(number, program).startswith("ringedit: nothing was saved: ")
         assert not os.listdir("drafts")
 
+# The run is suspended while it waits for its editor to close, for longer than any grace period.
+program = start(CHANGE + SPOIL_ONCE + "trap '' HUP\n" + STAY_OPEN)
+wait_until_ready()
+program.terminate()
+time.sleep(0.3)
+program.send_signal(signal.SIGSTOP)
+time.sleep(11)
+program.send_signal(signal.SIGCONT)
+errors = ended_by(signal.SIGTERM, program)
+assert errors.endswith(f"your text is in {only_draft()}\n"), errors
+assert only_draft().stat().st_mode & 0o777 == 0o600
+
 # The terminal's window is closed, so that nothing can be printed any more.
 window, terminal = pty.openpty()
 program = start(
