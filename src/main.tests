@@ -1,5 +1,6 @@
 // These tests run the real main on a simulated machine, with a scripted editor.
 import file_details
+import sim
 import tasks
 import unix
 import server/scenarios {
@@ -428,6 +429,45 @@ test "a signal keeps the changes, from the open editor or from the one before" w
     expect draft_of(outcome).contains("len 65")
     expect temporary_files().all(path => outcome.stderr.contains("{path}\n"))
     expect read_file_bytes("ring.bin") == sample_bytes()
+  })
+}
+
+const most_file_operations = 30
+
+// The editor saves the change and waits. The signal comes then, or just as the run is suspended.
+test "wherever a run is suspended, and for however long, a signal doesn't lose the change"
+    with scenarios {
+  signal = each(unix.SignalKind.hup, :term)
+  is_signaled_first = each(true, false)
+  operation = each(1..=most_file_operations)
+  script = each<List<Str>>(
+    ["{mark_used};renew;rest"],
+    ["{mark_used};size>sise", "rest"],
+    ["size>sise", "sise>size;{mark_used};renew;rest"],
+  )
+  with_editor(script, () => {
+    command = start_command("ring.bin")
+    scenarios.wait(1s)
+    (exit_code, suspension) = sim.pause_at_file_operation(
+      operation,
+      2h,
+      () => {
+        if is_signaled_first { command.signal(signal) }
+        command.wait_for_exit(3h)
+      },
+      _ => {
+        if not is_signaled_first { command.signal(signal) }
+        scenarios.wait(1h)
+      },
+    )
+
+    if operation == most_file_operations { expect suspension is none }  // So none was left out.
+    if suspension is not none { expect exit_code == signal.exit_code() }
+    if read_file_bytes("ring.bin") != marked_used_bytes() {
+      outcome = CommandResult { stderr: command.stderr() }
+      expect draft_of(outcome).contains("id 1 flags avail used")
+      expect details_of(draft_path(outcome)).mode == 0o600
+    }
   })
 }
 
