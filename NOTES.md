@@ -22,6 +22,9 @@
 10. A text saves the same bytes, and gets the same report and listing, whether it says `empty` or
     spells out the zeros.
 11. Every text that could be read before there was `empty` is still read as the same ring.
+12. After a hangup or a termination signal, however long the run was suspended, the change that my
+    editor last saved is either saved or in a private file, if the temporary folder can take one.
+13. A successful save leaves nothing in the temporary folder.
 
 ## Other rules that a user would notice
 - The device's next index is its own: the place where it will write its next used descriptor. It
@@ -54,6 +57,9 @@
 - A symbolic link in the temporary folder is refused if it leads out of that folder.
 - A hangup or a termination signal closes the editor, or stops the save. The text that the editor
   last saved is kept, and the run ends by that signal. So does Ctrl-C, once the editor has closed.
+- After a hangup or a termination signal, keeping the text has no time limit, so only `kill -9`
+  ends a run whose disk has hung. Messages that nobody reads are given up after 10 s at most.
 - Kept text goes in the temporary folder, and only its owner can read it. If it can't be written
   there, it's printed to standard error.
+- If the editor's file can't be read back, it's made private and named as the kept text.
 - If a reopened editor saves a change and then fails, both that text and the one before are kept.

@@ -41,8 +41,8 @@ pub type Session {
   // The text that the editor last returned, unless that was unchanged or emptied.
   pub readonly draft: Text? = none,
 
-  // The editor's own file, if it saved a change and then failed. That may have been cut short, so
-  // it doesn't replace the draft.
+  // The editor's own file, if it saved a change and then failed, or couldn't be read back. That may
+  // have been cut short, so it doesn't replace the draft.
   pub readonly left_file: Path? = none,
 }
 
@@ -90,7 +90,9 @@ pub fn parse_saved(saved: Str) -> Ring fails ring_text.Unreadable {
 // Puts a draft in a new file, and returns its path.
 pub fn keep_draft(draft: Str) -> Path fails io.Error {
   path: Path = "{io.temp_folder()}/ringedit-{codec.hex(Random.bytes(8))}.txt"
-  io.save_private(path, draft)
+
+  // A save's wait for the disk has a time limit of its own, which a suspension can use up.
+  io.save_private(path, draft) catch _ { io.save_private(path, draft) }
   path
 }
 
@@ -106,7 +108,12 @@ fn Session.run_editor(edit self, shown: Str) -> Text fails Stopped | io.Error {
     if last user.any_editor returned :saved(saved) and means(saved, ring) { succeeds }
   }
 
-  match user.any_editor(shown, io.temp_folder(), ".txt") {
+  ending = user.any_editor(shown, io.temp_folder(), ".txt") catch e {
+    @left_file = unread_file(e)
+    fail e
+  }
+
+  match ending {
     :saved(edited) => {
       text = error_marks.remove(edited)
       proof unmarked_text_means_the_same(edited, text)
@@ -121,6 +128,15 @@ fn Session.run_editor(edit self, shown: Str) -> Text fails Stopped | io.Error {
       fail Stopped.editor_failed(status)
     }
   }
+}
+
+// If the editor's file can't be read back, as when that times out while the program is suspended,
+// it's left in place, and only the failure names it.
+fn unread_file(failure: io.Error) -> Path? {
+  (_, some(name)) = failure.path.cut_last('/') else return none
+  path: Path = "{io.temp_folder()}/{name}"
+  found = io.stat_no_follow(path) catch _ { return none }
+  if found?.kind is some(:file) { path } else { none }
 }
 
 fn opening_text(ring: Ring, is_in_order: Bool) -> Text {

@@ -83,8 +83,14 @@ table Exit     | code: u8 {
   not_saved    | 3
 }
 
-// After a signal, the editor gets a second to rescue its work, and keeping the text gets five.
+// How long a run that's stuck, as on a print that nobody reads, goes on after a signal.
 const grace_period = 10s
+
+// How an edit ended. By then, the user's changes have been saved or kept.
+type Outcome =
+  | saved(Ring)
+  | save_failed(Ring, reason: io.Error, whereabouts: List<Text>)
+  | stopped(List<ring_text.Mistake>, reason: Text, whereabouts: List<Text>)
 
 fn save(path: Path, out: Path?, original: [u8], edited: [u8]) {
   claim never uses files except [
@@ -175,7 +181,8 @@ fn report_not_saved(message: Str, whereabouts: [Text]) -> u8 {
   code
 }
 
-// Keeps the user's changes, and returns the messages that say where they are.
+// Keeps the user's changes, and returns the messages that say where they are. It doesn't use
+// as_cleanup, whose time runs out while the program is suspended.
 fn keep_text(session: editing.Session) -> List<Text> {
   var whereabouts = List<Text>()
   if session.draft is some(draft) {
@@ -184,7 +191,7 @@ fn keep_text(session: editing.Session) -> List<Text> {
   }
 
   if session.left_file is some(path) {
-    as_cleanup(() => editing.make_private(path)) catch e {
+    tasks.uncanceled(forever, () => editing.make_private(path)) catch e {
       whereabouts.push("couldn't make your text private: {e}")
     }
 
@@ -196,11 +203,42 @@ fn keep_text(session: editing.Session) -> List<Text> {
 
 // A full disk that stopped the save may stop this too, and the draft is the only copy.
 fn keep_or_quote(draft: Str, description: Str) -> Text {
-  path = as_cleanup(() => editing.keep_draft(draft)) catch e {
+  path = tasks.uncanceled(forever, () => editing.keep_draft(draft)) catch e {
     return "couldn't keep {description} in a file, so it's below: {e}\n{draft.trim_suffix("\n")}"
   }
 
   "{description} is in {path}"
+}
+
+// Runs `work`, and cancels it at a hangup or a termination signal, which then ends the run. The
+// signal sets no deadline until `work` is over, since one could pass while the program is
+// suspended. So `work` mustn't print, which can block for good.
+fn without_deadline(work: fn() -> Outcome) -> Outcome {
+  // This hides the signals from main's grace period, and leaves out any that the run has to ignore.
+  :held(level, caught) = Signals.catch([:hup, :term], mutes: true, ms: 0) else return work()
+  (outcome, received) = sockets.receive_signals(caught, signals => {
+    (finished, first) = tasks.race(work, () => signals.next())
+    (finished, first else signals.next(wait: 0s))
+  })
+
+  _ = Signals.release(level, failed: false)
+  if received is some(signal) { Signals.exit_with_signal(signal) }
+  outcome
+}
+
+fn edit_and_save(edit session: editing.Session, path: Path, out: Path?, original: [u8]) -> Outcome {
+  edited = session.run() catch e {
+    reason = if tasks.is_canceled() { "interrupted" } else { "{e}" }
+    mistakes = if e is editing.Stopped(:gave_up(found)) { found } else { [] }
+    return :stopped(mistakes, reason, keep_text(session))
+  }
+
+  proof snapshot.encoding_undoes_decoding(original)
+  save(path, out, original, snapshot.encode(edited)) catch e {
+    return :save_failed(edited, e, keep_text(session))
+  }
+
+  :saved(edited)
 }
 
 fn edit_snapshot(options: Options) -> u8 {
@@ -227,22 +265,17 @@ fn edit_snapshot(options: Options) -> u8 {
   captured = snapshot.decode(original) catch e { return report_invalid(path, e) }
 
   var session = editing.Session.new(captured, options.in_order)
-  edited = session.run() catch e {
-    reason = if tasks.is_canceled() { "interrupted" } else { "{e}" }
-    whereabouts = keep_text(session)
-    if e is editing.Stopped(:gave_up(mistakes)) { print_mistakes(mistakes) }
-
-    return report_not_saved("nothing was saved: {reason}", whereabouts)
+  match without_deadline(() => edit_and_save(edit session, path, out, original)) {
+    :saved(edited) => print_verdict(edited, options.in_order).code
+    :save_failed(edited, reason, whereabouts) => {
+      _ = print_verdict(edited, options.in_order)
+      report_not_saved("couldn't save: {reason}", whereabouts)
+    }
+    :stopped(mistakes, reason, whereabouts) => {
+      print_mistakes(mistakes)
+      report_not_saved("nothing was saved: {reason}", whereabouts)
+    }
   }
-
-  proof snapshot.encoding_undoes_decoding(original)
-  save(path, out, original, snapshot.encode(edited)) catch e {
-    whereabouts = keep_text(session)
-    _ = print_verdict(edited, options.in_order)
-    return report_not_saved("couldn't save: {e}", whereabouts)
-  }
-
-  print_verdict(edited, options.in_order).code
 }
 
 fn read_ring(path: Path, is_text: Bool) -> Ring {

@@ -105,6 +105,15 @@ os.close(window)
 ended_by(signal.SIGHUP, program)
 only_draft()
 
+# A signal that was ignored from the start, as under nohup, doesn't stop the edit.
+for number in signal.SIGHUP, signal.SIGTERM:
+    program = start(
+        f"kill -{int(number)} $PPID; sleep 0.2\n" + CHANGE,
+        stdout=subprocess.DEVNULL,
+        preexec_fn=lambda: signal.signal(number, signal.SIG_IGN),
+    )
+    assert program.wait(timeout=30) == 0
+
 # Ctrl-C belongs to the editor while that's open, and the edit goes on.
 program = start("trap '' INT; kill -INT 0\n" + CHANGE, stdout=subprocess.DEVNULL)
 assert program.wait(timeout=30) == 0
@@ -141,6 +150,15 @@ only_draft()
 # `2>&1 | less` does. The first byte shows that the program is printing them.
 program = start(CHANGE + """sed -i 's/flags$/flags avial/' "$1"\n""")
 os.read(program.stderr.fileno(), 1)
+program.terminate()
+assert program.wait(timeout=30) == -signal.SIGTERM
+only_draft()
+
+# That pipe is already full when a signal closes the editor. The run still ends.
+reader, writer = os.pipe()
+os.write(writer, bytes(fcntl.fcntl(writer, fcntl.F_GETPIPE_SZ)))
+program = start(CHANGE + SPOIL_ONCE + STAY_OPEN, stderr=writer)
+wait_until_ready()
 program.terminate()
 assert program.wait(timeout=30) == -signal.SIGTERM
 only_draft()
