@@ -10,6 +10,9 @@ import ./samples { RingParts, sample_bytes, sample_text }
 
 const all_clear = "No descriptor contradicts the driver's wrap counter.\n"
 
+const not_changed =
+  "ringedit: the text wasn't changed. If your editor is still open, make its command wait.\n"
+
 // Edits for the scripted editor. The first sets the used bit of the pending descriptor.
 const mark_used = "id 1 flags avail>id 1 flags avail used"
 
@@ -117,6 +120,12 @@ test "an unchanged text gives back the same bytes" with scenarios {
     expect read_file_bytes("ring.bin") == sample_bytes()
     expect run_command("ring.bin -o out.bin") == CommandResult { stdout: all_clear }
     expect read_file_bytes("out.bin") == sample_bytes()
+  })
+}
+
+test "an editor that returns at once gets a warning" with scenarios {
+  with_editor([""], () => {
+    expect run_command("ring.bin") == CommandResult { stdout: all_clear, stderr: not_changed }
   })
 }
 
