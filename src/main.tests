@@ -6,6 +6,7 @@ import unix
 import server/scenarios {
   CommandResult, main_host, read_file, read_file_bytes, run_command, start_command, write_file,
 }
+import ./error_marks
 import ./samples { RingParts, sample_bytes, sample_text }
 
 const all_clear = "No descriptor contradicts the driver's wrap counter.\n"
@@ -46,6 +47,7 @@ fn play_script() -> u8 {
     match step.cut('>') {
       (from, some(to)) => text = text.replace(from, to)
       ("clear", none) => text = ""
+      ("unmark", none) => text = error_marks.remove(text)
       ("renew", none) => io.remove(file)  // So it saves a new file, with the usual permissions.
       ("wait", none) => _ = tasks.sleep(1m)
       ("abort", none) => return 1
@@ -126,6 +128,29 @@ test "an unchanged text gives back the same bytes" with scenarios {
 test "an editor that returns at once gets a warning" with scenarios {
   with_editor([""], () => {
     expect run_command("ring.bin") == CommandResult { stdout: all_clear, stderr: not_changed }
+  })
+}
+
+test "the warning is given just when the first editor succeeds with the very text that it got"
+    with scenarios {
+  (script, is_untouched) = each<(List<Str>, Bool)>(
+    ([""], true),
+    (["renew"], true),
+    (["size>sise;sise>size"], true),
+    (["abort"], false),
+    (["clear"], false),
+    ([mark_used], false),
+    (["len 64>len 0x40"], false),
+    (["size 3>size 3\r"], false),
+    (["size 3>\u{feff}size 3"], false),
+    (["size>sise", ""], false),
+    (["size>sise", "sise>size"], false),
+    (["size>sise", "sise>size;unmark"], false),
+  )
+
+  with_editor(script, () => {
+    outcome = run_command(each("ring.bin", "ring.bin -o out.bin"))
+    expect outcome.stderr.count(not_changed) == Int(is_untouched)
   })
 }
 
