@@ -34,8 +34,9 @@ shown that way. Any other is shown in full, even if it has no flags, so that not
 You can write either form, in the editor or for `--text`. `empty` isn't a flag, and only a comment
 may follow it, so to fill a descriptor in, replace that word with the fields.
 
-The editor's command has to wait until you've finished, as `code --wait` does. It shares the
-program's input and output, so don't redirect those if it runs in the terminal.
+The editor's command has to wait until you've finished, as `code --wait` does. If the text comes
+back from it untouched, a line on standard error says so. The editor shares the program's input and
+output, so don't redirect those if it runs in the terminal.
 
 If the text can't be read, the editor opens again with each error marked by `#!`. Quit without a
 change to give up, or delete all the text to cancel. If you give up, the editor or the save fails,

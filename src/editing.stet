@@ -44,6 +44,9 @@ pub type Session {
   // The editor's own file, if it saved a change and then failed, or couldn't be read back. That may
   // have been cut short, so it doesn't replace the draft.
   pub readonly left_file: Path? = none,
+
+  // Whether the first editor returned the very text that it got, as one that doesn't wait does.
+  pub readonly is_untouched: Bool = false,
 }
 
 pub fn Session.new(ring: Ring, is_in_order: Bool) -> Session {
@@ -115,6 +118,7 @@ fn Session.run_editor(edit self, shown: Str) -> Text fails Stopped | io.Error {
 
   match ending {
     :saved(edited) => {
+      @is_untouched = shown == @opening and edited == shown
       text = error_marks.remove(edited)
       proof unmarked_text_means_the_same(edited, text)
       @draft = if text.is_blank() or text == @opening { none } else { text }

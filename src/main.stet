@@ -167,6 +167,8 @@ fn report_error(exit: Exit, message: Str) -> u8 {
   io.report(exit.code, "ringedit: {system.unquoted_line(message)}")
 }
 
+fn warn(message: Str) { io.print_error("ringedit: {message}") }
+
 fn report_invalid(path: Path, reason: snapshot.Invalid) -> u8 {
   report_error(:bad_input, "{path} isn't a valid snapshot: {reason}")
 }
@@ -265,7 +267,12 @@ fn edit_snapshot(options: Options) -> u8 {
   captured = snapshot.decode(original) catch e { return report_invalid(path, e) }
 
   var session = editing.Session.new(captured, options.in_order)
-  match without_deadline(() => edit_and_save(edit session, path, out, original)) {
+  outcome = without_deadline(() => edit_and_save(edit session, path, out, original))
+  if session.is_untouched {
+    warn("the text wasn't changed. If your editor is still open, make its command wait.")
+  }
+
+  match outcome {
     :saved(edited) => print_verdict(edited, options.in_order).code
     :save_failed(edited, reason, whereabouts) => {
       _ = print_verdict(edited, options.in_order)

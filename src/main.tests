@@ -117,10 +117,11 @@ fn refused(exit_code: Int, message: Str) -> CommandResult {
 
 test "an unchanged text gives back the same bytes" with scenarios {
   with_editor(["", ""], () => {
-    expect run_command("ring.bin") == CommandResult { stdout: all_clear }
+    expect run_command("ring.bin") == CommandResult { stdout: all_clear, stderr: not_changed }
     expect seen().ends_with("# Before your changes:\n# {all_clear}{sample_text}")
     expect read_file_bytes("ring.bin") == sample_bytes()
-    expect run_command("ring.bin -o out.bin") == CommandResult { stdout: all_clear }
+    expect run_command("ring.bin -o out.bin")
+      == CommandResult { stdout: all_clear, stderr: not_changed }
     expect read_file_bytes("out.bin") == sample_bytes()
   })
 }
@@ -155,11 +156,12 @@ test "the warning is given just when the first editor succeeds with the very tex
 }
 
 test "a snapshot whose ring is unchanged isn't rewritten in place" with scenarios {
-  with_editor([each("", "len 64>len 0x40")], () => {
+  (step, stderr) = each<(Str, Str)>(("", not_changed), ("len 64>len 0x40", ""))
+  with_editor([step], () => {
     before = details_of("ring.bin")
     scenarios.wait(1m)
     expect run_command(each("ring.bin", "ring.bin -o ring.bin", "ring.bin -o ./ring.bin"))
-      == CommandResult { stdout: all_clear }
+      == CommandResult { stdout: all_clear, stderr }
     after = details_of("ring.bin")
     expect after.is_same_file(before) and after.modified == before.modified
   })
@@ -610,9 +612,9 @@ test "a repeated id is in each report with --in-order, and in none without" with
   with_editor([repeat_id, "", ""], () => {
     blamed = CommandResult { exit_code: 1, stdout: "{all_clear}{repeated_id}" }
     expect run_command("--in-order ring.bin") == blamed
-    expect run_command("--in-order ring.bin") == blamed
+    expect run_command("--in-order ring.bin") == CommandResult { ..blamed, stderr: not_changed }
     expect seen().contains("# {all_clear}# {repeated_id}size 3\n")
-    expect run_command("ring.bin") == CommandResult { stdout: all_clear }
+    expect run_command("ring.bin") == CommandResult { stdout: all_clear, stderr: not_changed }
     expect seen().contains("# {all_clear}size 3\n")
 
     listed = run_command("--buffers --in-order ring.bin")
@@ -965,7 +967,7 @@ test "a new ring opens as empty descriptors, below instructions that explain the
     """
   with_editor([""], () => {
     write_file("ring.bin", concat([[2, 0, 1, 1], List.filled(36, u8(0))]))
-    expect run_command("ring.bin") == CommandResult { stdout: all_clear }
+    expect run_command("ring.bin") == CommandResult { stdout: all_clear, stderr: not_changed }
     expect seen() == text
   })
 }
@@ -976,7 +978,7 @@ test "an unchanged text keeps the address, length or id of a descriptor without 
   bytes[each(40, 48, 52)] = 1
   with_editor([""], () => {
     write_file("ring.bin", bytes)
-    expect run_command("ring.bin") == CommandResult { stdout: all_clear }
+    expect run_command("ring.bin") == CommandResult { stdout: all_clear, stderr: not_changed }
     expect read_file_bytes("ring.bin") == bytes
   })
 }

@@ -15,6 +15,7 @@ START = 40000  # Both sides are here, a lap apart, so the whole ring is pending.
 ORDER = [*range(START, SIZE), *range(START)]
 NEXT, WRITE, INDIRECT, AVAIL, USED = 1, 2, 4, 0x80, 0x8000
 LONGEST = 0xFFFFFFFF
+UNCHANGED = "ringedit: the text wasn't changed. If your editor is still open, make its command wait.\n"
 
 
 def snapshot(descriptors):
@@ -77,7 +78,7 @@ def run(*arguments, **settings):
         text=True,
         timeout=60,
     )
-    assert result.stderr == "", result.stderr
+    assert result.stderr == ("" if "--buffers" in arguments else UNCHANGED), result.stderr
 
     # This is processor time, so a busy machine doesn't fail the test.
     seconds = resource.getrusage(resource.RUSAGE_CHILDREN).ru_utime - before
