@@ -111,6 +111,15 @@ fn run_until_signal(signal: unix.SignalKind) -> CommandResult {
   CommandResult { exit_code, stdout: command.stdout(), stderr: command.stderr() }
 }
 
+// Calls `meddle` while the editor is at a "rest" step, and returns how the command ended.
+fn run_with_meddling(arguments: Str, meddle: fn()) -> CommandResult {
+  command = start_command(arguments)
+  scenarios.wait(1s)
+  meddle()
+  exit_code = command.wait_for_exit(5m) else panic("the command is still running")
+  CommandResult { exit_code, stdout: command.stdout(), stderr: command.stderr() }
+}
+
 fn refused(exit_code: Int, message: Str) -> CommandResult {
   CommandResult { exit_code, stderr: "ringedit: {message}\n" }
 }
@@ -438,6 +447,16 @@ test "a snapshot that's replaced while the editor is open stays, and the changes
     expect command.wait_for_exit(2m) == 3
     expect draft_of(CommandResult { stderr: command.stderr() }).contains("len 65")
     expect read_file_bytes("ring.bin") == marked_used_bytes()
+  })
+}
+
+test "a capture that's written to -o during the edit stays" with scenarios {
+  with_editor(["{mark_used};rest"], () => {
+    outcome = run_with_meddling("ring.bin -o out.bin", () => write_file("out.bin", "capture"))
+    expect read_file("out.bin") == "capture"
+    expect outcome.exit_code == 3 and outcome.stdout == marked_used_report
+    expect outcome.stderr.starts_with("ringedit: couldn't save: \"out.bin\": ")
+    expect draft_of(outcome).contains("id 1 flags avail used")
   })
 }
 
