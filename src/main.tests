@@ -1,4 +1,5 @@
 // These tests run the real main on a simulated machine, with a scripted editor.
+import file_changes
 import file_details
 import sim
 import tasks
@@ -457,6 +458,77 @@ test "a capture that's written to -o during the edit stays" with scenarios {
     expect outcome.exit_code == 3 and outcome.stdout == marked_used_report
     expect outcome.stderr.starts_with("ringedit: couldn't save: \"out.bin\": ")
     expect draft_of(outcome).contains("id 1 flags avail used")
+  })
+}
+
+// What another program may do to a file while the editor is open.
+type Meddling = nothing | same_bytes | new_ring | emptied | too_long | removed
+
+// Returns what a file holds afterward, if it held `before`.
+fn Meddling.result(self, before: List<u8>?) -> List<u8>? {
+  match self {
+    :nothing | :same_bytes => before
+    :new_ring => broken_chain_bytes()
+    :emptied => List<u8>()
+    :too_long => concat([before else [], List.filled(snapshot.max_bytes, u8(0))])
+    :removed => none
+  }
+}
+
+fn Meddling.apply(self, path: Str) {
+  if self is :nothing { return }
+  after = @result(contents_of(path))
+  scenarios.remove_file(path)
+  if after is some(bytes) { write_file(path, bytes) }
+}
+
+// Unlike read_file_bytes, this follows links.
+fn contents_of(path: Str) -> List<u8>? {
+  main_host().run_function(() => file_changes.snapshot(system.any_path(path)).bytes)
+}
+
+test "a save goes ahead just when its file holds what it did before the editor opened"
+    with scenarios {
+  target = each("ring.bin", "to-ring.bin", "hard.bin", "copy.bin", "to-hard.bin", "new.bin")
+  meddling = each(Meddling.all)
+
+  // An unchanged ring is saved too, unless that would be in place.
+  is_changed = target == "ring.bin" or each(true, false)
+  (step, edited, report, exit_code) = if is_changed {
+    (mark_used, marked_used_bytes(), marked_used_report, 1)
+  } else {
+    ("", sample_bytes(), all_clear, 0)
+  }
+
+  with_editor(["{step};rest"], () => {
+    make_names()
+    before = contents_of(target)
+    outcome = run_with_meddling("ring.bin -o {target}", () => meddling.apply(target))
+    expect outcome.stdout == report
+    expect outcome.stderr.count(not_changed) == Int(not is_changed)
+    if meddling.result(before) == before {
+      expect outcome.exit_code == exit_code and contents_of(target) == edited
+      expect temporary_files().is_empty()
+    } else {
+      expect outcome.exit_code == 3 and contents_of(target) == meddling.result(before)
+      expect outcome.stderr.contains("ringedit: couldn't save: \"{target}\": ")
+      expect temporary_files().size == Int(is_changed)
+      if is_changed { expect draft_of(outcome).contains("id 1 flags avail used") }
+    }
+  })
+}
+
+test "of two edits that save to one file at once, one is saved and one is kept" with scenarios {
+  with_editor(["len 64>len 65;rest", "len 64>len 66;rest"], () => {
+    if each(true, false) { write_file("out.bin", "old") }
+    first = start_command("ring.bin -o out.bin")
+    expect scenarios.becomes_true(1s, () => read_file("script") == "len 64>len 66;rest\n")
+    second = start_command("ring.bin -o out.bin")
+    codes = (first.wait_for_exit(5m), second.wait_for_exit(5m))
+    expect codes is (some(0), some(3)) | (some(3), some(0))
+    (saved, kept, loser) = if codes.0 == 0 { (65, 66, second) } else { (66, 65, first) }
+    expect run_command("--buffers out.bin").stdout.contains("readable {saved} ")
+    expect draft_of(CommandResult { stderr: loser.stderr() }).contains("len {kept} ")
   })
 }
 

@@ -15,13 +15,16 @@ EDITOR = "touch opened; echo screen; echo warning >&2; true"
 TOP = os.getcwd()
 
 
-def run(arguments):
-    """Runs the program by a shell in a new folder, and returns its exit code."""
+def run(arguments, setup="", meanwhile="true"):
+    """Runs `setup` and the program by a shell in a new folder, and returns the exit code.
+
+    The editor runs `meanwhile`.
+    """
     os.chdir(tempfile.mkdtemp(dir=TOP))
     Path("ring.bin").write_bytes(RING)
     return subprocess.run(
-        ["bash", "-o", "pipefail", "-c", f'"$PROGRAM" ring.bin {arguments}'],
-        env={**os.environ, "VISUAL": EDITOR, "TMPDIR": os.getcwd()},
+        ["bash", "-o", "pipefail", "-c", f'{setup}\n"$PROGRAM" ring.bin {arguments}'],
+        env={**os.environ, "VISUAL": f"{meanwhile}; {EDITOR}", "TMPDIR": os.getcwd()},
         capture_output=True,
         timeout=30,
     ).returncode
@@ -56,3 +59,20 @@ assert run("-o /dev/null > /dev/null 2>&1") == 0
 # With nowhere to print, the report is lost, and the snapshot is still saved.
 assert run("-o got >&- 2>&-") == 101
 assert Path("got").read_bytes() == RING
+
+# A regular file that takes a pipe's place is left alone, and so is a pipe that takes a file's.
+assert run("-o got", "mkfifo got", "rm got; echo new > got") == 3
+assert Path("got").read_text() == "new\n"
+assert run("-o got", "echo old > got", "rm got; mkfifo got") == 3
+assert Path("got").is_fifo()
+
+# A file that's far too large to hold in memory is still replaced, but not if it has changed.
+HUGE = "truncate -s 100G got; touch -t 200101010000 got"
+assert run("-o got", HUGE) == 0 and Path("got").read_bytes() == RING
+for setup, meanwhile in [
+    (HUGE, "sleep 0.1; echo new 1<> got; touch -t 200101010000 got"),
+    ("echo old > got", HUGE),
+]:
+    assert run("-o got", setup, meanwhile) == 3, meanwhile
+    assert Path("got").stat().st_size == 100 << 30
+    Path("got").unlink()
