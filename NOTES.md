@@ -25,6 +25,7 @@
 12. After a hangup or a termination signal, however long the run was suspended, the change that my
     editor last saved is either saved or in a private file, if the temporary folder can take one.
 13. A successful save leaves nothing in the temporary folder.
+14. A regular file that changed while the editor was open is never overwritten.
 
 ## Other rules that a user would notice
 - The device's next index is its own: the place where it will write its next used descriptor. It
@@ -46,9 +47,12 @@
   it.
 - There's no default editor: VISUAL or EDITOR has to be set.
 - An unchanged snapshot isn't rewritten in place. Another file that `-o` names is written either
-  way.
+  way, so that save can be refused even if the text wasn't changed.
+- A file at `-o` that's over 64 MiB, or that the user can't read, isn't compared by its bytes. Any
+  write to it, or even a `touch` or a `chmod`, counts as a change.
 - If `-o` names the snapshot itself, or a symbolic link to it, that's an edit in place. A hard link
-  counts as another file: a save changes one name, and the others keep the old bytes.
+  counts as another file: a save changes one name, and the others keep the old bytes. A symbolic
+  link that stops leading to the snapshot during the edit is another file too.
 - `-o` may name a pipe, as in `-o >(xxd)`. It can't be the file or pipe that standard output or
   standard error goes to, since the editor and the report print there. That's refused before the
   editor opens, and so is a path that can't be looked up.

@@ -42,6 +42,9 @@ If the text can't be read, the editor opens again with each error marked by `#!`
 change to give up, or delete all the text to cancel. If you give up, the editor or the save fails,
 or the run gets a hangup or a termination signal, your text is kept in a file, whose name is printed.
 
+If a regular file appears where the ring is to be saved, or changes its bytes or is removed, while
+you edit, the save fails and that path is left as it is.
+
 | Exit code | Meaning |
 |-|-|
 | 0 | The ring is consistent. |

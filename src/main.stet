@@ -13,6 +13,7 @@ import system
 import tasks
 import user
 import ./buffers
+import ./contents { Contents }
 import ./editing
 import ./findings
 import ./ring { Ring }
@@ -92,7 +93,39 @@ type Outcome =
   | save_failed(Ring, reason: io.Error, whereabouts: List<Text>)
   | stopped(List<ring_text.Mistake>, reason: Text, whereabouts: List<Text>)
 
-fn save(path: Path, out: Path?, original: [u8], edited: [u8]) {
+// The path that -o names, as it was before the editor opened.
+type Output { path: Path, held: Contents, was_snapshot: Bool }
+
+fn Output.new(path: Path, snapshot_path: Path) -> Output {
+  Output { path, held: contents.at(path), was_snapshot: leads_to_same_name(path, snapshot_path) }
+}
+
+// Whether saving here is an edit in place. During the edit, a link may have been changed to lead
+// elsewhere, or the snapshot may have been removed.
+fn Output.is_snapshot(self, snapshot_path: Path) -> Bool {
+  if not @was_snapshot { return false }
+  leads_to_same_name(@path, snapshot_path)
+    or (io.stat(@path) is none and io.stat(snapshot_path) is none)
+}
+
+// Fails if a regular file has appeared here, changed or been removed since the editor opened.
+fn Output.replace(self, edited: [u8]) {
+  // The first two take turns with other runs, which may be saving here at the same moment.
+  match @held {
+    :bytes(bytes) => file_changes.Snapshot { bytes }.replace_if_unchanged(@path, edited)
+    :no_file if io.stat(@path) is none =>
+      file_changes.Snapshot { bytes: none }.replace_if_unchanged(@path, edited)
+    :no_file | :unread(_) => {
+      if contents.at(@path) != @held { fail io.error(@path, :changed) }
+
+      // Unlike io.save_or_print, this can be stopped by a signal while it waits for a pipe's
+      // reader.
+      exec.output_to(@path, add => add(edited))
+    }
+  }
+}
+
+fn save(path: Path, out: Output?, original: [u8], edited: [u8]) {
   claim never uses files except [
     files.read,
     file_changes.Snapshot.replace_if_unchanged,
@@ -103,17 +136,24 @@ fn save(path: Path, out: Path?, original: [u8], edited: [u8]) {
   }
 
   claim before file_changes.Snapshot.replace_if_unchanged(expected, target, bytes) {
-    expected.bytes == original and target == path and bytes == edited
+    bytes == edited
+      and ((target == path and expected.bytes == original)
+        or (out is some(other) and target == other.path and other.held == contents.of(expected)))
   }
 
-  claim before exec.output_to(target, _) { out == target }
+  claim before exec.output_to(target, _) {
+    out is some(other)
+      and target == other.path
+      and last contents.at(target) returned found
+      and found == other.held
+  }
+
   claim if succeeds and edited != original {
     file_changes.Snapshot.replace_if_unchanged returned _ or exec.output_to returned _
   }
 
-  if out is some(other) and not leads_to_same_name(other, path) {
-    // Unlike io.save_or_print, this can be stopped by a signal while it waits for a pipe's reader.
-    exec.output_to(other, add => add(edited))
+  if out is some(other) and not other.is_snapshot(path) {
+    other.replace(edited)
   } else if edited != original {
     // A new capture may have replaced the snapshot while the editor was open.
     file_changes.Snapshot { bytes: copy original }.replace_if_unchanged(path, edited)
@@ -228,7 +268,12 @@ fn without_deadline(work: fn() -> Outcome) -> Outcome {
   outcome
 }
 
-fn edit_and_save(edit session: editing.Session, path: Path, out: Path?, original: [u8]) -> Outcome {
+fn edit_and_save(
+  edit session: editing.Session,
+  path: Path,
+  out: Output?,
+  original: [u8],
+) -> Outcome {
   edited = session.run() catch e {
     reason = if tasks.is_canceled() { "interrupted" } else { "{e}" }
     mistakes = if e is editing.Stopped(:gave_up(found)) { found } else { [] }
@@ -252,12 +297,14 @@ fn edit_snapshot(options: Options) -> u8 {
   claim before print_verdict(_, is_in_order) { is_in_order == options.in_order }
 
   path = options.file.path()
-  out = options.out?.path()
-  if out is some(other) {
+  var out: Output? = none
+  if options.out?.path() is some(other) {
     is_shared = is_printed_to(other) catch e { return report_error(:bad_input, "{e}") }
     if is_shared {
       return report_error(:bad_input, "can't save to {other}, since it's standard output or error")
     }
+
+    out = Output.new(other, path) catch e { return report_error(:bad_input, "{e}") }
   }
 
   original = io.read(path, max_bytes: snapshot.max_bytes) catch e {

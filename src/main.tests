@@ -478,8 +478,10 @@ fn Meddling.result(self, before: List<u8>?) -> List<u8>? {
 fn Meddling.apply(self, path: Str) {
   if self is :nothing { return }
   after = @result(contents_of(path))
-  scenarios.remove_file(path)
-  if after is some(bytes) { write_file(path, bytes) }
+  main_host().run_function(() => {
+    io.remove(system.any_path(path))
+    if after is some(bytes) { io.save(system.any_path(path), bytes) }
+  })
 }
 
 // Unlike read_file_bytes, this follows links.
