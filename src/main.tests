@@ -461,6 +461,18 @@ test "a capture that's written to -o during the edit stays" with scenarios {
   })
 }
 
+fn changed_meanwhile(path: Str) -> Text {
+  "ringedit: {path} changed while you edited, so the report is about the ring in the editor.\n"
+}
+
+test "the all-clear for a snapshot that has been replaced comes with a warning" with scenarios {
+  with_editor(["rest"], () => {
+    expect run_with_meddling("ring.bin", () => write_file("ring.bin", marked_used_bytes()))
+      == CommandResult { stdout: all_clear, stderr: not_changed + changed_meanwhile("ring.bin") }
+    expect read_file_bytes("ring.bin") == marked_used_bytes()
+  })
+}
+
 // What another program may do to a file while the editor is open.
 type Meddling = nothing | same_bytes | new_ring | emptied | too_long | removed
 
