@@ -532,6 +532,45 @@ test "a save goes ahead just when its file holds what it did before the editor o
   })
 }
 
+test "a report on a snapshot that has changed never passes for one on the file" with scenarios {
+  input = each("ring.bin", "./ring.bin", "to-ring.bin")
+  (option, is_in_place) =
+    each(("", true), ("-o ring.bin", true), ("-o to-ring.bin", true), ("-o out.bin", false))
+  meddling = each(Meddling.all)
+  step = each("", "len 64>len 0x40", mark_used)
+  with_editor(["{step};rest"], () => {
+    make_names()
+    outcome = run_with_meddling("{input} {option}", () => meddling.apply("ring.bin"))
+    expect outcome.stdout == if step == mark_used { marked_used_report } else { all_clear }
+
+    left = meddling.result(sample_bytes())
+    is_stale = left != sample_bytes()
+    if is_stale { expect contents_of("ring.bin") == left }
+    if is_stale and is_in_place and step == mark_used {
+      expect outcome.exit_code == 3 and outcome.stderr.starts_with("ringedit: couldn't save: ")
+      expect outcome.stderr.lines().size == 2 and draft_of(outcome).contains("1 flags avail used")
+    } else {
+      warnings = (if step == "" { not_changed } else { "" })
+        + (if is_stale { changed_meanwhile(input) } else { "" })
+      expect outcome.exit_code == Int(step == mark_used) and outcome.stderr == warnings
+      expect temporary_files().is_empty()
+    }
+  })
+}
+
+test "the warning that the snapshot changed goes with any report, and only with one"
+    with scenarios {
+  (ending, has_report) = each(("rest", true), ("wait;abort", false))
+  with_editor(["{mark_used};{ending}"], () => {
+    outcome = run_with_meddling("ring.bin -o out.bin", () => {
+      for path in ["ring.bin", "out.bin"] { write_file(path, broken_chain_bytes()) }
+    })
+
+    expect outcome.exit_code == 3 and (outcome.stdout == marked_used_report) == has_report
+    expect outcome.stderr.count(changed_meanwhile("ring.bin")) == Int(has_report)
+  })
+}
+
 test "of two edits that save to one file at once, one is saved and one is kept" with scenarios {
   with_editor(["len 64>len 65;rest", "len 64>len 66;rest"], () => {
     if each(true, false) { write_file("out.bin", "old") }

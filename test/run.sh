@@ -58,6 +58,16 @@ cmp bad.txt drafts/ringedit-*.txt
 ls -l drafts/ringedit-*.txt > listing
 expect_text listing '-rw-------'
 
+# A snapshot from a pipe can't be read twice, and doesn't count as changed. Nor does a file that
+# standard input comes from. A file that gives way to a pipe does.
+cat ring.bin | expect_exit 0 env EDITOR="sed -i 1d" "$PROGRAM" /dev/stdin
+test ! -s err
+expect_exit 0 env EDITOR="sed -i 1d" "$PROGRAM" /dev/stdin < ring.bin
+test ! -s err
+cp ring.bin 'my ring'
+expect_exit 0 env EDITOR="rm 'my ring'; mkfifo 'my ring'; true" "$PROGRAM" 'my ring'
+expect_text err 'ringedit: my ring changed while you edited'
+
 # The editor and the report write to standard output, so a snapshot can't go there.
 expect_exit 2 env EDITOR=true "$PROGRAM" ring.bin -o /dev/stdout
 test ! -s out
