@@ -56,8 +56,11 @@
 - `-o` may name a pipe, as in `-o >(xxd)`. It can't be the file or pipe that standard output or
   standard error goes to, since the editor and the report print there. That's refused before the
   editor opens, and so is a path that can't be looked up.
-- If the snapshot changed on disk while the editor was open, it isn't overwritten. The report is
-  still about the ring in the editor, and with no edits to save, nothing mentions the change.
+- A snapshot that can't be read any more when the editor closes counts as changed.
+- If `-o` names a snapshot that has changed, and the ring hasn't, there's nothing to save. So the
+  run only warns, as it does without `-o`.
+- The warnings come before the report: first that the text wasn't changed, and then that the
+  snapshot was. With no report, as after a cancel, there's no warning.
 - A symbolic link in the temporary folder is refused if it leads out of that folder.
 - A hangup or a termination signal closes the editor, or stops the save. The text that the editor
   last saved is kept, and the run ends by that signal. So does Ctrl-C, once the editor has closed.

@@ -43,7 +43,9 @@ change to give up, or delete all the text to cancel. If you give up, the editor 
 or the run gets a hangup or a termination signal, your text is kept in a file, whose name is printed.
 
 If a regular file appears where the ring is to be saved, or changes its bytes or is removed, while
-you edit, the save fails and that path is left as it is.
+you edit, the save fails and that path is left as it is. If the snapshot is a regular file that
+changes or is removed, and you aren't saving a change over it, a line on standard error says that
+the report is about the ring in the editor.
 
 | Exit code | Meaning |
 |-|-|

@@ -87,10 +87,11 @@ table Exit     | code: u8 {
 // How long a run that's stuck, as on a print that nobody reads, goes on after a signal.
 const grace_period = 10s
 
-// How an edit ended. By then, the user's changes have been saved or kept.
+// How an edit ended. By then, the user's changes have been saved or kept. `is_stale` means that
+// the user has to be told that the snapshot changed.
 type Outcome =
-  | saved(Ring)
-  | save_failed(Ring, reason: io.Error, whereabouts: List<Text>)
+  | saved(Ring, is_stale: Bool)
+  | save_failed(Ring, is_stale: Bool, reason: io.Error, whereabouts: List<Text>)
   | stopped(List<ring_text.Mistake>, reason: Text, whereabouts: List<Text>)
 
 // The path that -o names, as it was before the editor opened.
@@ -268,11 +269,18 @@ fn without_deadline(work: fn() -> Outcome) -> Outcome {
   outcome
 }
 
+// A snapshot that can't be read any more may be a new capture, so it counts as changed.
+fn has_changed(path: Path, original: [u8]) -> Bool {
+  found = contents.at(path) catch e { return e.reason is not :canceled }
+  found != :bytes(original)
+}
+
 fn edit_and_save(
   edit session: editing.Session,
   path: Path,
   out: Output?,
   original: [u8],
+  was_file: Bool,
 ) -> Outcome {
   edited = session.run() catch e {
     reason = if tasks.is_canceled() { "interrupted" } else { "{e}" }
@@ -280,12 +288,15 @@ fn edit_and_save(
     return :stopped(mistakes, reason, keep_text(session))
   }
 
+  is_stale = was_file and has_changed(path, original)
   proof snapshot.encoding_undoes_decoding(original)
   save(path, out, original, snapshot.encode(edited)) catch e {
-    return :save_failed(edited, e, keep_text(session))
+    // In place, the refusal already says that the snapshot changed.
+    is_elsewhere = out is some(other) and not other.was_snapshot
+    return :save_failed(edited, is_stale and is_elsewhere, e, keep_text(session))
   }
 
-  :saved(edited)
+  :saved(edited, is_stale)
 }
 
 fn edit_snapshot(options: Options) -> u8 {
@@ -307,6 +318,8 @@ fn edit_snapshot(options: Options) -> u8 {
     out = Output.new(other, path) catch e { return report_error(:bad_input, "{e}") }
   }
 
+  before = io.stat(path) catch e { return report_error(:bad_input, "{e}") }
+  was_file = before?.kind is some(:file)
   original = io.read(path, max_bytes: snapshot.max_bytes) catch e {
     return report_error(:bad_input, "{e}")
   }
@@ -314,14 +327,19 @@ fn edit_snapshot(options: Options) -> u8 {
   captured = snapshot.decode(original) catch e { return report_invalid(path, e) }
 
   var session = editing.Session.new(captured, options.in_order)
-  outcome = without_deadline(() => edit_and_save(edit session, path, out, original))
+  outcome = without_deadline(() => edit_and_save(edit session, path, out, original, was_file))
   if session.is_untouched {
     warn("the text wasn't changed. If your editor is still open, make its command wait.")
   }
 
+  if outcome is :saved(_, true) | :save_failed(_, true, _, _) {
+    name = options.file.text()
+    warn("{name} changed while you edited, so the report is about the ring in the editor.")
+  }
+
   match outcome {
-    :saved(edited) => print_verdict(edited, options.in_order).code
-    :save_failed(edited, reason, whereabouts) => {
+    :saved(edited, _) => print_verdict(edited, options.in_order).code
+    :save_failed(edited, _, reason, whereabouts) => {
       _ = print_verdict(edited, options.in_order)
       report_not_saved("couldn't save: {reason}", whereabouts)
     }
