@@ -284,6 +284,28 @@ test "a snapshot with a counter, an index or an id out of range never reaches th
   })
 }
 
+test "a hopeless -o is refused before the editor opens" with scenarios {
+  (arguments, message) = each(
+    ("ring.bin -o nope/out.bin", `"nope/out.bin": no such file or folder`),
+    ("ring.bin -o captures", `"captures": it's a folder`),
+    (
+      "--in-order ring.bin --out captures/monday/out.bin",
+      `"captures/monday/out.bin": no such file or folder`,
+    ),
+    ("ring.bin -o captures/old.bin/out.bin", `"captures/old.bin/out.bin": it isn't a folder`),
+  )
+
+  new_ring = concat([[2, 0, 1, 1], List.filled(36, u8(0))])
+  with_editor([""], () => {
+    for path in ["ring.bin", "captures/old.bin"] { write_file(path, new_ring) }
+    before = main_host().edit_disk(disk => copy disk.files)
+    expect run_command(arguments) == refused(2, message)
+    expect main_host().edit_disk(disk => disk.files == before)
+    expect run_command("--buffers {each("ring.bin", "captures/old.bin")}")
+      == CommandResult { stdout: "pending buffers 0 descriptors 0 of 2\n{all_clear}" }
+  })
+}
+
 test "nothing is saved without an editor" with scenarios {
   scenarios.run(
     main,
