@@ -4,6 +4,7 @@
 The place has to get the snapshot and nothing else. If the editor or the report would write there
 too, it has to be refused before the editor opens.
 """
+import itertools
 import os
 import struct
 import subprocess
@@ -76,3 +77,34 @@ for setup, meanwhile in [
     assert run("-o got", setup, meanwhile) == 3, meanwhile
     assert Path("got").stat().st_size == 100 << 30
     Path("got").unlink()
+
+# Each path that's made of these names is refused at once if the system can't write a file
+# there, and is saved otherwise. The links lead to a folder, to a file, and to new names.
+TREE = """
+    mkdir -p a/b/c/dir; cd a/b/c; mv ../../../ring.bin .; touch file dir/file
+    ln -s dir to-dir; ln -s file to-file; ln -s dir/new to-new; ln -s nope/new to-nope
+    ln -s file/new to-below-file; ln -s to-nope to-link; ln -s nope/ to-slash
+"""
+LINKS = ["to-dir", "to-file", "to-new", "to-nope", "to-below-file", "to-link", "to-slash"]
+NAMES = ["dir", "file", "new", ".", ".."]
+for path in [
+    *LINKS,
+    *NAMES,
+    *map("/".join, itertools.product(LINKS + NAMES, NAMES + [""])),
+    *map("/".join, itertools.product(NAMES[:3], ["..", "new"], NAMES[:3])),
+]:
+    code = run(f"-o {path} > ../out 2> ../err", TREE + "find . > ../before")
+    os.chdir("a/b/c")
+    if code == 0:
+        assert Path(path).read_bytes() == RING, path
+    else:
+        errors = Path("../err").read_text()
+        assert code == 2 and path in errors and errors.count("\n") == 1, (path, code, errors)
+        assert subprocess.check_output(["find", "."]) == Path("../before").read_bytes(), path
+        assert Path("../out").read_text() == "", path
+        assert subprocess.run(["sh", "-c", f"echo > {path}"], capture_output=True).returncode, path
+
+# A snapshot that can't be saved in place still opens.
+assert run("", "chmod 444 ring.bin") == 0 and Path("opened").exists()
+assert run("", "mv ring.bin from; mkfifo ring.bin; cat from > ring.bin &") == 0
+assert Path("opened").exists()
