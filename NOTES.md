@@ -55,7 +55,8 @@
   link that stops leading to the snapshot during the edit is another file too.
 - `-o` may name a pipe, as in `-o >(xxd)`. It can't be the file or pipe that standard output or
   standard error goes to, since the editor and the report print there. That's refused before the
-  editor opens, and so is a path that can't be looked up.
+  editor opens, and so is a path that can't be looked up, or a link to a new file in a missing
+  folder. A file or a folder that can't be written is only found out by the save.
 - A snapshot that can't be read any more when the editor closes counts as changed.
 - If `-o` names a snapshot that has changed, and the ring hasn't, there's nothing to save. So the
   run only warns, as it does without `-o`.

@@ -51,7 +51,7 @@ the report is about the ring in the editor.
 |-|-|
 | 0 | The ring is consistent. |
 | 1 | There's a contradiction or a fault, or the device's position is impossible. An edit is still saved. |
-| 2 | The command line is wrong, or the snapshot or the file for `--text` is unreadable or invalid. |
+| 2 | The command line is wrong, `-o` is a folder or isn't in one, or the snapshot or the file for `--text` is unreadable or invalid. The editor isn't opened. |
 | 3 | The edit was canceled, or couldn't be finished or saved. |
 | 101 | In place of 0, if the report couldn't be written, as on a full disk. |
 | 141 | The listing's reader stopped early, as `head` does. |

@@ -7,6 +7,7 @@
 import cli
 import exec
 import file_changes
+import file_details
 import io
 import sockets
 import system
@@ -97,7 +98,14 @@ type Outcome =
 // The path that -o names, as it was before the editor opened.
 type Output { path: Path, held: Contents, was_snapshot: Bool }
 
+// Fails if `path` is a folder, or isn't in one.
 fn Output.new(path: Path, snapshot_path: Path) -> Output {
+  if io.stat(path) is some(found) {
+    if found.kind is :folder { fail io.error(path, :is_folder) }
+  } else {
+    check_folder_of(path)
+  }
+
   Output { path, held: contents.at(path), was_snapshot: leads_to_same_name(path, snapshot_path) }
 }
 
@@ -159,6 +167,15 @@ fn save(path: Path, out: Output?, original: [u8], edited: [u8]) {
     // A new capture may have replaced the snapshot while the editor was open.
     file_changes.Snapshot { bytes: copy original }.replace_if_unchanged(path, edited)
   }
+}
+
+// Fails unless there's a folder for a new file at `path`, or where the link at `path` leads.
+fn check_folder_of(path: Path) {
+  target = file_details.resolve_link(path)
+  if target.display().ends_with("/") { fail io.error(path, :missing) }
+
+  // The limits don't list the folder, and this is the one way to it that they allow.
+  if FileInfo.open_parent(target, :read) is :failed(reason) { fail io.error(path, reason) }
 }
 
 // A save replaces one name, so a hard link to a file is a different place to save.

@@ -50,6 +50,7 @@ fn play_script() -> u8 {
       ("clear", none) => text = ""
       ("unmark", none) => text = error_marks.remove(text)
       ("renew", none) => io.remove(file)  // So it saves a new file, with the usual permissions.
+      ("block", none) => io.make_folders("out.bin")  // So a save to out.bin fails.
       ("wait", none) => _ = tasks.sleep(1m)
       ("abort", none) => return 1
       ("rest", none) => {  // It waits, and quits without saving again.
@@ -410,14 +411,14 @@ test "however an edit ends, all that's left behind is private, and is named" wit
   change = each("len 64>len 65", "len 64>len 65;renew")
   earlier = each<List<Text>>([], ["len 1500>len x"])
   ending = each<List<Text>>(
-    [change, "len x>len 1"],  // The save fails.
+    ["{change};block", "len x>len 1"],  // The save fails.
     ["{change};size>sise", ""],
     ["{change};size>sise", "abort"],
     ["{change};abort"],
     ["{change};wait"],  // The signal comes while the editor is open.
   )
   with_editor((earlier + ending).map(line => line[..]), () => {
-    command = start_command("ring.bin -o missing/out.bin")
+    command = start_command("ring.bin -o out.bin")
     if command.wait_for_exit(10s) is none { command.signal(:term) }
     expect command.wait_for_exit(20s) is not none
     expect temporary_files().any(path => scenarios.holds(read_file(path), "len 65"))
@@ -428,8 +429,8 @@ test "however an edit ends, all that's left behind is private, and is named" wit
 }
 
 test "if the save fails, the ring is still checked and the changes are kept" with scenarios {
-  with_editor([mark_used], () => {
-    outcome = run_command("ring.bin -o missing/out.bin")
+  with_editor(["{mark_used};block"], () => {
+    outcome = run_command("ring.bin -o out.bin")
     expect outcome.exit_code == 3 and outcome.stdout == marked_used_report
     expect outcome.stderr.starts_with("ringedit: couldn't save: ")
     expect draft_of(outcome).contains("id 1 flags avail used")
@@ -791,8 +792,8 @@ test "a repeated id is in each report with --in-order, and in none without" with
 }
 
 test "--in-order applies to the report after a failed save" with scenarios {
-  with_editor([repeat_id], () => {
-    outcome = run_command("--in-order ring.bin -o missing/out.bin")
+  with_editor(["{repeat_id};block"], () => {
+    outcome = run_command("--in-order ring.bin -o out.bin")
     expect outcome.exit_code == 3 and outcome.stdout == "{all_clear}{repeated_id}"
   })
 }

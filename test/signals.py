@@ -137,7 +137,7 @@ with open(f"{TOP}/pipe", "rb"):
 # Nobody reads the verdict that follows a failed save, as after `| head`.
 reader, writer = os.pipe()
 os.close(reader)
-program = start(CHANGE, "-o", "missing/out.bin", stdout=writer)
+program = start(CHANGE + "mkdir out.bin", "-o", "out.bin", stdout=writer)
 program.communicate(timeout=30)
 only_draft()
 
