@@ -20,10 +20,8 @@ pub fn at(path: Path) -> Contents fails io.Error {
   found = file_details.metadata(path, follow: true) else return :no_file
   if found.kind is not :file { return :no_file }
 
-  bytes = io.read(path, max_bytes: max_bytes_compared) catch io.Error {
-    reason: :too_large | :denied,
-    ..,
-  } {
+  bytes = io.read(path, max_bytes: max_bytes_compared) catch e {
+    if e.reason is not :too_large | :denied { fail e }
     Metadata { device, inode, size, changed, .. } = found
     return :unread(Stamp { device, inode, size, changed })
   }

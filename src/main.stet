@@ -7,16 +7,16 @@
 import cli
 import exec
 import file_changes
-import file_details
 import io
 import sockets
 import system
 import tasks
 import user
 import ./buffers
-import ./contents { Contents }
+import ./contents
 import ./editing
 import ./findings
+import ./output { Output }
 import ./ring { Ring }
 import ./ring_text
 import ./snapshot
@@ -95,45 +95,6 @@ type Outcome =
   | save_failed(Ring, is_stale: Bool, reason: io.Error, whereabouts: List<Text>)
   | stopped(List<ring_text.Mistake>, reason: Text, whereabouts: List<Text>)
 
-// The path that -o names, as it was before the editor opened.
-type Output { path: Path, held: Contents, was_snapshot: Bool }
-
-// Fails if `path` is a folder, or isn't in one.
-fn Output.new(path: Path, snapshot_path: Path) -> Output {
-  if io.stat(path) is some(found) {
-    if found.kind is :folder { fail io.error(path, :is_folder) }
-  } else {
-    check_folder_of(path)
-  }
-
-  Output { path, held: contents.at(path), was_snapshot: leads_to_same_name(path, snapshot_path) }
-}
-
-// Whether saving here is an edit in place. During the edit, a link may have been changed to lead
-// elsewhere, or the snapshot may have been removed.
-fn Output.is_snapshot(self, snapshot_path: Path) -> Bool {
-  if not @was_snapshot { return false }
-  leads_to_same_name(@path, snapshot_path)
-    or (io.stat(@path) is none and io.stat(snapshot_path) is none)
-}
-
-// Fails if a regular file has appeared here, changed or been removed since the editor opened.
-fn Output.replace(self, edited: [u8]) {
-  // The first two take turns with other runs, which may be saving here at the same moment.
-  match @held {
-    :bytes(bytes) => file_changes.Snapshot { bytes }.replace_if_unchanged(@path, edited)
-    :no_file if io.stat(@path) is none =>
-      file_changes.Snapshot { bytes: none }.replace_if_unchanged(@path, edited)
-    :no_file | :unread(_) => {
-      if contents.at(@path) != @held { fail io.error(@path, :changed) }
-
-      // Unlike io.save_or_print, this can be stopped by a signal while it waits for a pipe's
-      // reader.
-      exec.output_to(@path, add => add(edited))
-    }
-  }
-}
-
 fn save(path: Path, out: Output?, original: [u8], edited: [u8]) {
   claim never uses files except [
     files.read,
@@ -167,20 +128,6 @@ fn save(path: Path, out: Output?, original: [u8], edited: [u8]) {
     // A new capture may have replaced the snapshot while the editor was open.
     file_changes.Snapshot { bytes: copy original }.replace_if_unchanged(path, edited)
   }
-}
-
-// Fails unless there's a folder for a new file at `path`, or where the link at `path` leads.
-fn check_folder_of(path: Path) {
-  target = file_details.resolve_link(path)
-  if target.display().ends_with("/") { fail io.error(path, :missing) }
-
-  // The limits don't list the folder, and this is the one way to it that they allow.
-  if FileInfo.open_parent(target, :read) is :failed(reason) { fail io.error(path, reason) }
-}
-
-// A save replaces one name, so a hard link to a file is a different place to save.
-fn leads_to_same_name(first: Path, second: Path) -> Bool {
-  io.is_same_file(first, second) and io.real_path(first) == io.real_path(second)
 }
 
 // Whether standard output or standard error goes to this file or pipe. A terminal or /dev/null
