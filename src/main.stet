@@ -43,6 +43,9 @@ claim before save(_, _, original, edited) {
     and if editing.means(text, ring) { edited == original }
 }
 
+// What a save compares -o with was noted before the editor opened.
+claim before Output.new(_, _) { user.any_editor never called }
+
 // The report is about the ring that the last text describes.
 claim before print_verdict(ring, _) {
   last user.any_editor returned :saved(text) and editing.means(text, ring)
@@ -246,6 +249,9 @@ fn edit_and_save(
   original: [u8],
   was_file: Bool,
 ) -> Outcome {
+  // A signal sets no deadline for this, so it can't risk a print that blocks.
+  claim Console.print never called and io.print_error never called and io.report never called
+
   edited = session.run() catch e {
     reason = if tasks.is_canceled() { "interrupted" } else { "{e}" }
     mistakes = if e is editing.Stopped(:gave_up(found)) { found } else { [] }
@@ -270,6 +276,9 @@ fn edit_snapshot(options: Options) -> u8 {
   }
 
   claim before print_verdict(_, is_in_order) { is_in_order == options.in_order }
+  claim before save(_, out, _, _) {
+    if options.out is none { out is none } else { last Output.new returned noted and out == noted }
+  }
 
   path = options.file.path()
   var out: Output? = none

@@ -13,6 +13,10 @@ pub type Output {
 
 // Fails if `path` is a folder, or isn't in one.
 pub fn Output.new(path: Path, snapshot_path: Path) -> Output {
+  claim if succeeds {
+    result.path == path and last contents.at(path) returned held and result.held == held
+  }
+
   if io.stat(path) is some(found) {
     if found.kind is :folder { fail io.error(path, :is_folder) }
   } else {
