@@ -1,11 +1,7 @@
 # Notes
 
 ## Open questions about the spec
-- How should a descriptor be shown if it has no flags, but its address, length or id isn't 0? The
-  ticket asks for `desc N empty` whenever no flag is set. But that line stands for all zeros, so
-  quitting without a change would wipe those fields, against rule 1 and SPEC.md. Such a descriptor
-  is real: a device on a lap with wrap counter 0 clears avail and used when it finishes a buffer. So
-  it keeps the long form, and only one that's all zeros is shown as `empty`.
+None.
 
 ## Rules that must always hold
 1. If I change nothing in the text, I get my original bytes back exactly.
@@ -65,8 +61,8 @@
 - A symbolic link in the temporary folder is refused if it leads out of that folder.
 - A hangup or a termination signal closes the editor, or stops the save. The text that the editor
   last saved is kept, and the run ends by that signal. So does Ctrl-C, once the editor has closed.
-- After a hangup or a termination signal, keeping the text has no time limit, so only `kill -9`
-  ends a run whose disk has hung. Messages that nobody reads are given up after 10 s at most.
+- After a hangup or a termination signal, keeping the text has no time limit, so the run waits for a
+  disk that has hung. If nobody reads its messages, it still ends within about 10 s.
 - Kept text goes in the temporary folder, and only its owner can read it. If it can't be written
   there, it's printed to standard error.
 - If the editor's file can't be read back, it's made private and named as the kept text.

@@ -41,6 +41,7 @@ output, so don't redirect those if it runs in the terminal.
 If the text can't be read, the editor opens again with each error marked by `#!`. Quit without a
 change to give up, or delete all the text to cancel. If you give up, the editor or the save fails,
 or the run gets a hangup or a termination signal, your text is kept in a file, whose name is printed.
+That holds however long the run was suspended.
 
 If a regular file appears where the ring is to be saved, or changes its bytes or is removed, while
 you edit, the save fails and that path is left as it is. If the snapshot is a regular file that
@@ -129,6 +130,8 @@ Proved, for every input:
   returned. So a text that can't be read is never saved. Without `-o`, an unchanged snapshot isn't
   written. An edit ends with the code 0 or 1 only after the save has reported success and the ring
   has been checked.
+- **A file that changed.** Every save first compares its path with what was found there before the
+  editor opened. That the comparison notices each kind of change is only tested.
 - **The check.** It finds a descriptor exactly when there's a contradiction, and it finds the first.
   A ring passes exactly when there's no contradiction or fault and the device's position is
   possible.
@@ -159,6 +162,9 @@ The proofs start at what the library returns from the file and from the editor, 
 bytes that are handed on to be saved. These are only tested:
 - that the right file gets those bytes and nothing else, even through links and pipes, and that a
   crash, a failing disk or a second run doesn't damage it;
+- that a save is refused just when its file has appeared, changed or gone, even with two runs at
+  once, and that a `-o` that's a folder or isn't in one is refused before the editor opens;
+- when you're warned that the text wasn't changed, or that the snapshot was;
 - that an unchanged snapshot isn't rewritten when `-o` names the snapshot itself;
 - that the command goes on to open, save or list every valid ring, even one with a fault;
 - which exit code each outcome gets, including 0 for a ring that passes and 1 for one that doesn't;
@@ -166,9 +172,12 @@ bytes that are handed on to be saved. These are only tested:
 - that the instructions and the report atop the editor's text are right;
 - that a refused text is reopened with your lines intact, and which errors are given for which
   lines, in the editor or with `--text`;
-- that your text is kept after a failure, a signal or a closed pipe, and only you can read it;
+- that your text is kept after a failure, a signal or a closed pipe, wherever the run is suspended,
+  and only you can read it;
+- that a successful save leaves nothing in the temporary folder;
 - that the largest ring is listed in about a second or less;
 - the warning that the device is ahead, and the other messages.
 
 Your text isn't kept after `kill -9`, a power cut, or an unusual signal such as SIGUSR1. If the
-editor was open, its own file may then be left in the temporary folder.
+editor was open, its own file may then be left in the temporary folder. It may also be left, even
+after a save, if the run is suspended for long in the instant when that file is being removed.
