@@ -1,4 +1,5 @@
 // These tests run the real main on a simulated machine, with a scripted editor.
+import codec
 import file_changes
 import file_details
 import sim
@@ -1147,5 +1148,147 @@ test "an unchanged text keeps the address, length or id of a descriptor without 
     write_file("ring.bin", bytes)
     expect run_command("ring.bin") == CommandResult { stdout: all_clear, stderr: not_changed }
     expect read_file_bytes("ring.bin") == bytes
+  })
+}
+
+// A chain of two descriptors, neither of which is marked as available.
+fn unmarked_chain_bytes() -> List<u8> {
+  hex = [
+    "0300 01 01 0200 0000",
+    "0010000000000000 02010000 0000 0100",
+    "0020000000000000 04030201 0200 0200",
+    "0000000000000000 00000000 0000 0000",
+  ]
+
+  codec.from_hex(hex.join("").replace(" ", "")) else panic("the sample is hexadecimal")
+}
+
+test "a snapshot's lengths are listed with their bytes in the right order" with scenarios {
+  listing = """
+    buffer 2 desc 0 to 1 readable 258 writable 16909060 indirect 0
+    pending buffers 1 descriptors 2 of 3
+    Descriptor 0 contradicts the driver's wrap counter, 1: it has avail=0 used=0.
+    It's below the driver's next index, so it's from this lap and needs avail=1.
+    The device hasn't reached it, so it needs used=0.
+
+    """
+  with_file("ring.bin", unmarked_chain_bytes(), () => {
+    expect run_command("--buffers ring.bin") == CommandResult { exit_code: 1, stdout: listing }
+  })
+}
+
+test "a snapshot with an id out of range is refused, and nothing is written to -o" with scenarios {
+  var bytes = unmarked_chain_bytes()
+  for at, byte in [1, 0, 0, 0, 3] { bytes[32 + at] = u8(byte) }  // Length 1, and id 3.
+  with_file("ring.bin", bytes, () => {
+    expect run_command("ring.bin -o out.bin") == refused(
+      2,
+      "ring.bin isn't a valid snapshot: descriptor 1's buffer id, 3, isn't below the ring size, 3",
+    )
+  })
+}
+
+test "a snapshot that's one byte short is refused" with scenarios {
+  with_file("ring.bin", unmarked_chain_bytes()[..55], () => {
+    expect run_command("ring.bin") == refused(
+      2,
+      "ring.bin isn't a valid snapshot: it has 55 bytes, but a ring of size 3 takes 56",
+    )
+  })
+}
+
+test "--text reads marks, CRLF, either base and numbered flags in one text" with scenarios {
+  lines = [
+    "\u{feff}#! an old mark",
+    "size 0x2",
+    "driver wrap 1 next 1",
+    "",
+    "device wrap 1 next 0 # stuck",
+    "desc 0 addr 4096 len 0x5EA id 1 flags bit14 avail write bit3",
+    "desc 1 empty",
+  ]
+
+  listing = """
+    buffer 1 desc 0 to 0 readable 0 writable 1514 indirect 0
+    pending buffers 1 descriptors 1 of 2
+    No descriptor contradicts the driver's wrap counter.
+
+    """
+  expect_listing("", lines.join("\r\n"), 0, listing)
+}
+
+test "a stalled buffer isn't listed once the device has written over it" with scenarios {
+  text = """
+    # Ids 0 and 1 were offered, and the device finished 1 first.
+    size 3
+    driver wrap 1 next 2
+    device wrap 1 next 1
+    desc 0 addr 0x1000 len 0 id 1 flags avail used
+    desc 1 addr 0x2000 len 60 id 1 flags avail
+    desc 2 empty
+
+    """
+  listing = """
+    buffer 1 desc 1 to 1 readable 60 writable 0 indirect 0
+    pending buffers 1 descriptors 1 of 3
+    No descriptor contradicts the driver's wrap counter.
+
+    """
+  expect_listing("", text, 0, listing)
+}
+
+test "a full ring of one descriptor is listed, with the longest table" with scenarios {
+  text = """
+    size 1
+    driver wrap 0 next 0
+    device wrap 1 next 0
+    desc 0 addr 0xffffffffffffffff len 4294967280 id 0 flags indirect avail
+
+    """
+  listing = """
+    buffer 0 desc 0 to 0 readable 0 writable 0 indirect 4294967280
+    pending buffers 1 descriptors 1 of 1
+    No descriptor contradicts the driver's wrap counter.
+
+    """
+  expect_listing("--in-order", text, 0, listing)
+}
+
+test "--text blames the size line for a missing descriptor" with scenarios {
+  text = "size 3\ndriver wrap 1 next 0\ndevice wrap 1 next 0\ndesc 0 empty\ndesc 1 empty\n"
+  with_file("ring.txt", text, () => {
+    expect run_command("--buffers --text ring.txt")
+      == refused(2, "line 1: the ring size is 3, but the text has 2 descriptors")
+  })
+}
+
+test "--text alone is refused with a pointer to the help" with scenarios {
+  with_file(
+    "ring.txt",
+    "size 1\ndriver wrap 1 next 0\ndevice wrap 1 next 0\ndesc 0 empty\n",
+    () => {
+      expect run_command("--text ring.txt") == refused(2, "--text needs --buffers (see --help)")
+    },
+  )
+}
+
+// This is where it matters whether -o was the snapshot before the edit, or still is at the save.
+test "a link at -o that stops leading to the snapshot is saved to as another file" with scenarios {
+  with_editor(["{mark_used};rest"], () => {
+    make_names()
+    is_refused = each(true, false)
+    outcome = run_with_meddling("ring.bin -o to-ring.bin", () => {
+      (if is_refused { Meddling.new_ring } else { :same_bytes }).apply("to-ring.bin")
+      write_file("ring.bin", "capture")
+    })
+
+    expect read_file("ring.bin") == "capture" and outcome.stdout == marked_used_report
+    if is_refused {
+      expect outcome.exit_code == 3 and contents_of("to-ring.bin") == broken_chain_bytes()
+      expect outcome.stderr.starts_with("ringedit: couldn't save: \"to-ring.bin\": ")
+    } else {
+      expect outcome.exit_code == 1 and contents_of("to-ring.bin") == marked_used_bytes()
+      expect outcome.stderr == changed_meanwhile("ring.bin")
+    }
   })
 }
