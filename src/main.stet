@@ -8,7 +8,6 @@ import cli
 import exec
 import file_changes
 import io
-import sockets
 import system
 import tasks
 import user
@@ -19,6 +18,7 @@ import ./findings
 import ./output { Output }
 import ./ring { Ring }
 import ./ring_text
+import ./signals
 import ./snapshot
 
 // The editor is first shown the ring that was read from the snapshot.
@@ -87,9 +87,6 @@ table Exit     | code: u8 {
   bad_input    | 2
   not_saved    | 3
 }
-
-// How long a run that's stuck, as on a print that nobody reads, goes on after a signal.
-const grace_period = 10s
 
 // How an edit ended. By then, the user's changes have been saved or kept. `is_stale` means that
 // the user has to be told that the snapshot changed.
@@ -220,22 +217,6 @@ fn keep_or_quote(draft: Str, description: Str) -> Text {
   "{description} is in {path}"
 }
 
-// Runs `work`, and cancels it at a hangup or a termination signal, which then ends the run. The
-// signal sets no deadline until `work` is over, since one could pass while the program is
-// suspended. So `work` mustn't print, which can block for good.
-fn without_deadline(work: fn() -> Outcome) -> Outcome {
-  // This hides the signals from main's grace period, and leaves out any that the run has to ignore.
-  :held(level, caught) = Signals.catch([:hup, :term], mutes: true, ms: 0) else return work()
-  (outcome, received) = sockets.receive_signals(caught, signals => {
-    (finished, first) = tasks.race(work, () => signals.next())
-    (finished, first else signals.next(wait: 0s))
-  })
-
-  _ = Signals.release(level, failed: false)
-  if received is some(signal) { Signals.exit_with_signal(signal) }
-  outcome
-}
-
 // A snapshot that can't be read any more may be a new capture, so it counts as changed.
 fn has_changed(path: Path, original: [u8]) -> Bool {
   found = contents.at(path) catch e { return e.reason is not :canceled }
@@ -300,7 +281,8 @@ fn edit_snapshot(options: Options) -> u8 {
   captured = snapshot.decode(original) catch e { return report_invalid(path, e) }
 
   var session = editing.Session.new(captured, options.in_order)
-  outcome = without_deadline(() => edit_and_save(edit session, path, out, original, was_file))
+  outcome =
+    signals.without_deadline(() => edit_and_save(edit session, path, out, original, was_file))
   if session.is_untouched {
     warn("the text wasn't changed. If your editor is still open, make its command wait.")
   }
@@ -372,10 +354,5 @@ fn list_buffers(options: Options) -> u8 {
 fn main() -> u8 {
   options = cli.read<Options>("ringedit") catch e { return cli.report(e) }
   if options.buffers { return list_buffers(options) }
-
-  // A signal, or a closed pipe, cancels the edit, which then keeps the user's text.
-  (code, received) =
-    sockets.until_signal([:hup, :term, :int, :quit], grace_period, () => edit_snapshot(options))
-  if received is some(signal) { Signals.exit_with_signal(signal) }
-  code
+  signals.with_deadline(() => edit_snapshot(options))
 }
