@@ -1,13 +1,12 @@
 // Lets the user change a ring in their own editor.
-import codec
 import exec
-import file_details
 import io
 import user
 import ./error_marks
 import ./findings
 import ./ring { Ring }
 import ./ring_text { Mistake }
+import ./unsaved
 
 part proofs/editing
 
@@ -37,13 +36,7 @@ Stopped is Shown {
 // Remembers the user's changes, so that they can be kept if the snapshot isn't saved.
 pub type Session {
   opening: Text,
-
-  // The text that the editor last returned, unless that was unchanged or emptied.
-  pub readonly draft: Text? = none,
-
-  // The editor's own file, if it saved a change and then failed, or couldn't be read back. That may
-  // have been cut short, so it doesn't replace the draft.
-  pub readonly left_file: Path? = none,
+  pub readonly changes: unsaved.Changes = unsaved.Changes {},
 
   // Whether the first editor returned the very text that it got, as one that doesn't wait does.
   pub readonly is_untouched: Bool = false,
@@ -90,18 +83,6 @@ pub fn parse_saved(saved: Str) -> Ring fails ring_text.Unreadable {
   ring_text.parse(error_marks.without_byte_order_marks(saved))
 }
 
-// Puts a draft in a new file, and returns its path.
-pub fn keep_draft(draft: Str) -> Path fails io.Error {
-  path: Path = "{io.temp_folder()}/ringedit-{codec.hex(Random.bytes(8))}.txt"
-
-  // A save's wait for the disk has a time limit of its own, which a suspension can use up.
-  io.save_private(path, draft) catch _ { io.save_private(path, draft) }
-  path
-}
-
-// The editor's file starts out private, but the editor may have put a new one in its place.
-pub fn make_private(left_file: Path) fails io.Error { file_details.chmod(left_file, 0o600) }
-
 fn Session.run_editor(edit self, shown: Str) -> Text fails Stopped | io.Error {
   claim if succeeds {
     last user.any_editor returned :saved(saved) and mean_the_same(saved, result)
@@ -112,7 +93,7 @@ fn Session.run_editor(edit self, shown: Str) -> Text fails Stopped | io.Error {
   }
 
   ending = user.any_editor(shown, io.temp_folder(), ".txt") catch e {
-    @left_file = unread_file(e)
+    @changes.editor_file = unsaved.editor_file_named_by(e)
     fail e
   }
 
@@ -121,26 +102,17 @@ fn Session.run_editor(edit self, shown: Str) -> Text fails Stopped | io.Error {
       @is_untouched = shown == @opening and edited == shown
       text = error_marks.remove(edited)
       proof unmarked_text_means_the_same(edited, text)
-      @draft = if text.is_blank() or text == @opening { none } else { text }
+      @changes.returned_text = if text.is_blank() or text == @opening { none } else { text }
       if text.is_blank() { fail Stopped.canceled }
       text
     }
     :no_editor => fail Stopped.no_editor
     :failed(status) => fail Stopped.editor_failed(status)
     :draft_left(path, status) => {
-      @left_file = path
+      @changes.editor_file = path
       fail Stopped.editor_failed(status)
     }
   }
-}
-
-// If the editor's file can't be read back, as when that times out while the program is suspended,
-// it's left in place, and only the failure names it.
-fn unread_file(failure: io.Error) -> Path? {
-  (_, some(name)) = failure.path.cut_last('/') else return none
-  path: Path = "{io.temp_folder()}/{name}"
-  found = io.stat_no_follow(path) catch _ { return none }
-  if found?.kind is some(:file) { path } else { none }
 }
 
 fn opening_text(ring: Ring, is_in_order: Bool) -> Text {

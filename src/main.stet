@@ -20,6 +20,7 @@ import ./ring { Ring }
 import ./ring_text
 import ./signals
 import ./snapshot
+import ./unsaved
 
 // The editor is first shown the ring that was read from the snapshot.
 claim before snapshot.decode(decoded) { last io.read returned bytes and decoded == bytes }
@@ -52,7 +53,7 @@ claim before print_verdict(ring, _) {
 }
 
 // A print can block until a signal ends the run, so none comes before the user's text is kept.
-claim before editing.keep_draft(_) {
+claim before unsaved.write_to_new_file(_) {
   Console.print never called and io.print_error never called and io.report never called
 }
 
@@ -63,8 +64,8 @@ claim before edit_snapshot(options) { not options.buffers }
 claim never uses files except [
   files.read,
   save,
-  editing.keep_draft,
-  editing.make_private,
+  unsaved.write_to_new_file,
+  unsaved.make_private,
   user.any_editor,
 ]
 
@@ -188,35 +189,6 @@ fn report_not_saved(message: Str, whereabouts: [Text]) -> u8 {
   code
 }
 
-// Keeps the user's changes, and returns the messages that say where they are. It doesn't use
-// as_cleanup, whose time runs out while the program is suspended.
-fn keep_text(session: editing.Session) -> List<Text> {
-  var whereabouts = List<Text>()
-  if session.draft is some(draft) {
-    description = if session.left_file is none { "your text" } else { "your earlier text" }
-    whereabouts.push(keep_or_quote(draft, description))
-  }
-
-  if session.left_file is some(path) {
-    tasks.uncanceled(forever, () => editing.make_private(path)) catch e {
-      whereabouts.push("couldn't make your text private: {e}")
-    }
-
-    whereabouts.push("your text is in {path}")
-  }
-
-  whereabouts
-}
-
-// A full disk that stopped the save may stop this too, and the draft is the only copy.
-fn keep_or_quote(draft: Str, description: Str) -> Text {
-  path = tasks.uncanceled(forever, () => editing.keep_draft(draft)) catch e {
-    return "couldn't keep {description} in a file, so it's below: {e}\n{draft.trim_suffix("\n")}"
-  }
-
-  "{description} is in {path}"
-}
-
 // A snapshot that can't be read any more may be a new capture, so it counts as changed.
 fn has_changed(path: Path, original: [u8]) -> Bool {
   found = contents.at(path) catch e { return e.reason is not :canceled }
@@ -236,7 +208,7 @@ fn edit_and_save(
   edited = session.run() catch e {
     reason = if tasks.is_canceled() { "interrupted" } else { "{e}" }
     mistakes = if e is editing.Stopped(:gave_up(found)) { found } else { [] }
-    return :stopped(mistakes, reason, keep_text(session))
+    return :stopped(mistakes, reason, session.changes.keep())
   }
 
   is_stale = was_file and has_changed(path, original)
@@ -244,7 +216,7 @@ fn edit_and_save(
   save(path, out, original, snapshot.encode(edited)) catch e {
     // In place, the refusal already says that the snapshot changed.
     is_elsewhere = out is some(other) and not other.was_snapshot
-    return :save_failed(edited, is_stale and is_elsewhere, e, keep_text(session))
+    return :save_failed(edited, is_stale and is_elsewhere, e, session.changes.keep())
   }
 
   :saved(edited, is_stale)

@@ -1,6 +1,6 @@
 // How a signal ends an edit without losing the user's changes.
 //
-// A signal cancels the edit. A canceled edit keeps the changes (see `keep_text`), says where they
+// A signal cancels the edit. A canceled edit keeps the changes (see unsaved.stet), says where they
 // are, and then ends by that signal. But a print that nobody reads can block for good, so the run
 // needs a deadline, and a deadline can pass while the run is suspended. Hence two layers:
 //
