@@ -8,13 +8,11 @@ import cli
 import exec
 import file_changes
 import io
-import system
 import tasks
 import user
-import ./buffers
 import ./contents
 import ./editing
-import ./findings
+import ./messages { Exit, print_report }
 import ./output { Output }
 import ./ring { Ring }
 import ./ring_text
@@ -47,9 +45,11 @@ claim before save(_, _, original, edited) {
 // What a save compares -o with was noted before the editor opened.
 claim before Output.new(_, _) { user.any_editor never called }
 
-// The report is about the ring that the last text describes.
-claim before print_verdict(ring, _) {
-  last user.any_editor returned :saved(text) and editing.means(text, ring)
+// An edit's report is about the ring that the last text describes.
+claim before print_report(ring, _, form) {
+  if form is :brief {
+    last user.any_editor returned :saved(text) and editing.means(text, ring)
+  }
 }
 
 // A print can block until a signal ends the run, so none comes before the user's text is kept.
@@ -81,13 +81,6 @@ data Options {
     buffers or not text, "--text needs --buffers"
 
 Options is cli.Cli { file as "SNAPSHOT", out as "-o --out FILE" }
-
-table Exit     | code: u8 {
-  consistent   | 0
-  inconsistent | 1
-  bad_input    | 2
-  not_saved    | 3
-}
 
 // How an edit ended. By then, the user's changes have been saved or kept. `is_stale` means that
 // the user has to be told that the snapshot changed.
@@ -138,57 +131,6 @@ fn is_printed_to(path: Path) -> Bool {
   io.is_same_file(path, "/dev/stdout") or io.is_same_file(path, "/dev/stderr")
 }
 
-fn print_verdict(ring: Ring, is_in_order: Bool) -> Exit {
-  claim result
-    == if findings.check(ring, is_in_order).is_consistent() {
-      Exit.consistent
-    } else {
-      :inconsistent
-    }
-
-  claim io.printed() == ring_text.ended_lines(findings.check(ring, is_in_order).report())
-
-  found = findings.check(ring, is_in_order)
-  for line in found.report() { Console.print(line) }
-  if found.is_consistent() { :consistent } else { :inconsistent }
-}
-
-fn print_listing(ring: Ring, is_in_order: Bool) -> Exit {
-  claim result
-    == if findings.check(ring, is_in_order).is_consistent() {
-      Exit.consistent
-    } else {
-      :inconsistent
-    }
-
-  claim io.printed()
-    == ring_text.ended_lines(buffers.lines(ring) + findings.check(ring, is_in_order).full_report())
-
-  found = findings.check(ring, is_in_order)
-  for line in buffers.lines(ring) + found.full_report() { Console.print(line) }
-  if found.is_consistent() { :consistent } else { :inconsistent }
-}
-
-fn report_error(exit: Exit, message: Str) -> u8 {
-  io.report(exit.code, "ringedit: {system.unquoted_line(message)}")
-}
-
-fn warn(message: Str) { io.print_error("ringedit: {message}") }
-
-fn report_invalid(path: Path, reason: snapshot.Invalid) -> u8 {
-  report_error(:bad_input, "{path} isn't a valid snapshot: {reason}")
-}
-
-fn print_mistakes(mistakes: [ring_text.Mistake]) {
-  for mistake in mistakes { io.print_error("ringedit: {mistake}") }
-}
-
-fn report_not_saved(message: Str, whereabouts: [Text]) -> u8 {
-  code = report_error(:not_saved, message)
-  for place in whereabouts { io.print_error("ringedit: {place}") }
-  code
-}
-
 // A snapshot that can't be read any more may be a new capture, so it counts as changed.
 fn has_changed(path: Path, original: [u8]) -> Bool {
   found = contents.at(path) catch e { return e.reason is not :canceled }
@@ -225,10 +167,13 @@ fn edit_and_save(
 fn edit_snapshot(options: Options) -> u8 {
   // The codes 0 and 1 mean that the save succeeded, and are the verdict that was printed.
   claim if result <= 1 {
-    save returned _ and last print_verdict returned exit and result == exit.code
+    save returned _ and last print_report returned exit and result == exit.code
   }
 
-  claim before print_verdict(_, is_in_order) { is_in_order == options.in_order }
+  claim before print_report(_, is_in_order, form) {
+    is_in_order == options.in_order and form is :brief
+  }
+
   claim before save(_, out, _, _) {
     if options.out is none { out is none } else { last Output.new returned noted and out == noted }
   }
@@ -236,43 +181,43 @@ fn edit_snapshot(options: Options) -> u8 {
   path = options.file.path()
   var out: Output? = none
   if options.out?.path() is some(other) {
-    is_shared = is_printed_to(other) catch e { return report_error(:bad_input, "{e}") }
+    is_shared = is_printed_to(other) catch e { return messages.bad_input("{e}") }
     if is_shared {
-      return report_error(:bad_input, "can't save to {other}, since it's standard output or error")
+      return messages.bad_input("can't save to {other}, since it's standard output or error")
     }
 
-    out = Output.new(other, path) catch e { return report_error(:bad_input, "{e}") }
+    out = Output.new(other, path) catch e { return messages.bad_input("{e}") }
   }
 
-  before = io.stat(path) catch e { return report_error(:bad_input, "{e}") }
+  before = io.stat(path) catch e { return messages.bad_input("{e}") }
   was_file = before?.kind is some(:file)
   original = io.read(path, max_bytes: snapshot.max_bytes) catch e {
-    return report_error(:bad_input, "{e}")
+    return messages.bad_input("{e}")
   }
 
-  captured = snapshot.decode(original) catch e { return report_invalid(path, e) }
+  captured = snapshot.decode(original) catch e { return messages.invalid_snapshot(path, e) }
 
   var session = editing.Session.new(captured, options.in_order)
   outcome =
     signals.without_deadline(() => edit_and_save(edit session, path, out, original, was_file))
   if session.is_untouched {
-    warn("the text wasn't changed. If your editor is still open, make its command wait.")
+    messages.note("the text wasn't changed. If your editor is still open, make its command wait.")
   }
 
   if outcome is :saved(_, true) | :save_failed(_, true, _, _) {
     name = options.file.text()
-    warn("{name} changed while you edited, so the report is about the ring in the editor.")
+    messages.note("{name} changed while you edited, so the report is about the ring in the editor.")
   }
 
   match outcome {
-    :saved(edited, _) => print_verdict(edited, options.in_order).code
+    :saved(edited, _) => print_report(edited, options.in_order, :brief).code
     :save_failed(edited, _, reason, whereabouts) => {
-      _ = print_verdict(edited, options.in_order)
-      report_not_saved("couldn't save: {reason}", whereabouts)
+      _ = print_report(edited, options.in_order, :brief)
+      messages.not_saved("couldn't save: {reason}", whereabouts)
     }
     :stopped(mistakes, reason, whereabouts) => {
-      print_mistakes(mistakes)
-      report_not_saved("nothing was saved: {reason}", whereabouts)
+      messages.note_mistakes(mistakes)
+      messages.not_saved("nothing was saved: {reason}", whereabouts)
     }
   }
 }
@@ -291,8 +236,9 @@ fn list_buffers(options: Options) -> u8 {
   claim never uses programs
 
   // What's listed is the ring in the file.
-  claim before print_listing(ring, is_in_order) {
+  claim before print_report(ring, is_in_order, form) {
     is_in_order == options.in_order
+      and form is :listing
       and last io.read returned bytes
       and if options.text {
         editing.means(bytes.utf8_lossy(), ring)
@@ -303,7 +249,7 @@ fn list_buffers(options: Options) -> u8 {
 
   // It's listed in full, or else refused with nothing on standard output.
   claim if result <= 1 {
-    last print_listing returned exit and result == exit.code
+    last print_report returned exit and result == exit.code
   } else {
     result == 2 and io.printed() == []
   }
@@ -311,16 +257,16 @@ fn list_buffers(options: Options) -> u8 {
   path = options.file.path()
   ring = read_ring(path, options.text) catch e {
     return match e {
-      io.Error(reason) => report_error(:bad_input, "{reason}")
-      snapshot.Invalid(reason) => report_invalid(path, reason)
+      io.Error(reason) => messages.bad_input("{reason}")
+      snapshot.Invalid(reason) => messages.invalid_snapshot(path, reason)
       ring_text.Unreadable(unreadable) => {
-        print_mistakes(unreadable.mistakes)
+        messages.note_mistakes(unreadable.mistakes)
         Exit.bad_input.code
       }
     }
   }
 
-  print_listing(ring, options.in_order).code
+  print_report(ring, options.in_order, :listing).code
 }
 
 fn main() -> u8 {

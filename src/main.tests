@@ -3,6 +3,7 @@ import codec
 import file_changes
 import file_details
 import sim
+import system
 import tasks
 import unix
 import server/scenarios {
