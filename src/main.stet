@@ -5,17 +5,15 @@
 // names the first descriptor that contradicts the driver's wrap counter, and the first fault in a
 // pending buffer. With --buffers, it lists those buffers instead of opening the editor.
 import cli
-import exec
-import file_changes
 import io
 import tasks
 import user
-import ./contents
 import ./editing
 import ./messages { Exit, print_report }
-import ./output { Output }
+import ./noted_file { NotedFile, bytes_of }
 import ./ring { Ring }
 import ./ring_text
+import ./saving { Output, save }
 import ./signals
 import ./snapshot
 import ./unsaved
@@ -28,18 +26,18 @@ claim before user.any_editor(shown, _, _) {
 }
 
 // Only the ring that the user's last text describes is saved, so never a text that can't be read.
-claim before save(_, _, _, edited) {
+claim before save(_, _, edited) {
   last user.any_editor returned :saved(text)
     and snapshot.decode(edited) returns ring
     and editing.means(text, ring)
 }
 
 // If that text still describes the ring that was read, the bytes are the original ones.
-claim before save(_, _, original, edited) {
+claim before save(source, _, edited) {
   last snapshot.decode(bytes) returned ring
-    and original == bytes
+    and bytes_of(source) == bytes
     and last user.any_editor returned :saved(text)
-    and if editing.means(text, ring) { edited == original }
+    and if editing.means(text, ring) { edited == bytes }
 }
 
 // What a save compares -o with was noted before the editor opened.
@@ -89,61 +87,16 @@ type Outcome =
   | save_failed(Ring, is_stale: Bool, reason: io.Error, whereabouts: List<Text>)
   | stopped(List<ring_text.Mistake>, reason: Text, whereabouts: List<Text>)
 
-fn save(path: Path, out: Output?, original: [u8], edited: [u8]) {
-  claim never uses files except [
-    files.read,
-    file_changes.Snapshot.replace_if_unchanged,
-    exec.output_to,
-  ]
-  claim if out is none and edited == original {
-    file_changes.Snapshot.replace_if_unchanged never called and exec.output_to never called
-  }
-
-  claim before file_changes.Snapshot.replace_if_unchanged(expected, target, bytes) {
-    bytes == edited
-      and ((target == path and expected.bytes == original)
-        or (out is some(other) and target == other.path and other.held == contents.of(expected)))
-  }
-
-  claim before exec.output_to(target, _) {
-    out is some(other)
-      and target == other.path
-      and last contents.at(target) returned found
-      and found == other.held
-  }
-
-  claim if succeeds and edited != original {
-    file_changes.Snapshot.replace_if_unchanged returned _ or exec.output_to returned _
-  }
-
-  if out is some(other) and not other.is_snapshot(path) {
-    other.replace(edited)
-  } else if edited != original {
-    // A new capture may have replaced the snapshot while the editor was open.
-    file_changes.Snapshot { bytes: copy original }.replace_if_unchanged(path, edited)
-  }
+fn read_snapshot(path: Path) -> (NotedFile, Ring) fails io.Error | snapshot.Invalid {
+  is_regular = io.stat(path)?.kind is some(:file)
+  bytes = io.read(path, max_bytes: snapshot.max_bytes)
+  ring = snapshot.decode(bytes)
+  (NotedFile { path, held: if is_regular { :bytes(bytes) } else { :streamed(bytes) } }, ring)
 }
 
-// Whether standard output or standard error goes to this file or pipe. A terminal or /dev/null
-// doesn't count, since it keeps nothing.
-fn is_printed_to(path: Path) -> Bool {
-  if io.stat(path)?.kind is some(:char_device) { return false }
-  io.is_same_file(path, "/dev/stdout") or io.is_same_file(path, "/dev/stderr")
-}
+fn edit_and_save(edit session: editing.Session, source: NotedFile, out: Output?) -> Outcome {
+  proved require bytes_of(source) is not none
 
-// A snapshot that can't be read any more may be a new capture, so it counts as changed.
-fn has_changed(path: Path, original: [u8]) -> Bool {
-  found = contents.at(path) catch e { return e.reason is not :canceled }
-  found != :bytes(original)
-}
-
-fn edit_and_save(
-  edit session: editing.Session,
-  path: Path,
-  out: Output?,
-  original: [u8],
-  was_file: Bool,
-) -> Outcome {
   // A signal sets no deadline for this, so it can't risk a print that blocks.
   claim Console.print never called and io.print_error never called and io.report never called
 
@@ -153,9 +106,10 @@ fn edit_and_save(
     return :stopped(mistakes, reason, session.changes.keep())
   }
 
-  is_stale = was_file and has_changed(path, original)
-  proof snapshot.encoding_undoes_decoding(original)
-  save(path, out, original, snapshot.encode(edited)) catch e {
+  // A snapshot that can't be read any more may be a new capture, so it counts as changed.
+  is_stale = source.has_changed() catch e { e.reason is not :canceled }
+  proof snapshot.encoding_undoes_decoding(bytes_of(source) else [])
+  save(source, out, snapshot.encode(edited)) catch e {
     // In place, the refusal already says that the snapshot changed.
     is_elsewhere = out is some(other) and not other.was_snapshot
     return :save_failed(edited, is_stale and is_elsewhere, e, session.changes.keep())
@@ -174,32 +128,25 @@ fn edit_snapshot(options: Options) -> u8 {
     is_in_order == options.in_order and form is :brief
   }
 
-  claim before save(_, out, _, _) {
+  claim before save(_, out, _) {
     if options.out is none { out is none } else { last Output.new returned noted and out == noted }
   }
 
   path = options.file.path()
   var out: Output? = none
   if options.out?.path() is some(other) {
-    is_shared = is_printed_to(other) catch e { return messages.bad_input("{e}") }
-    if is_shared {
-      return messages.bad_input("can't save to {other}, since it's standard output or error")
-    }
-
     out = Output.new(other, path) catch e { return messages.bad_input("{e}") }
   }
 
-  before = io.stat(path) catch e { return messages.bad_input("{e}") }
-  was_file = before?.kind is some(:file)
-  original = io.read(path, max_bytes: snapshot.max_bytes) catch e {
-    return messages.bad_input("{e}")
+  (source, captured) = read_snapshot(path) catch e {
+    return match e {
+      io.Error(reason) => messages.bad_input("{reason}")
+      snapshot.Invalid(reason) => messages.invalid_snapshot(path, reason)
+    }
   }
 
-  captured = snapshot.decode(original) catch e { return messages.invalid_snapshot(path, e) }
-
   var session = editing.Session.new(captured, options.in_order)
-  outcome =
-    signals.without_deadline(() => edit_and_save(edit session, path, out, original, was_file))
+  outcome = signals.without_deadline(() => edit_and_save(edit session, source, out))
   if session.is_untouched {
     messages.note("the text wasn't changed. If your editor is still open, make its command wait.")
   }
