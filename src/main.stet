@@ -80,12 +80,29 @@ data Options {
 
 Options is cli.Cli { file as "SNAPSHOT", out as "-o --out FILE" }
 
-// How an edit ended. By then, the user's changes have been saved or kept. `is_stale` means that
-// the user has to be told that the snapshot changed.
-type Outcome =
-  | saved(Ring, is_stale: Bool)
-  | save_failed(Ring, is_stale: Bool, reason: io.Error, whereabouts: List<Text>)
-  | stopped(List<ring_text.Mistake>, reason: Text, whereabouts: List<Text>)
+// What the user has to be told after an edit. By then, their changes have been saved or kept.
+data Outcome {
+  ending: Ending,
+  warnings: List<Warning> = [],
+  whereabouts: List<Text> = [],  // where the changes were kept, if they weren't saved
+}
+
+type Ending =
+  | saved(Ring)
+  | save_failed(Ring, reason: io.Error)
+  | stopped(List<ring_text.Mistake>, reason: Text)
+
+// Why the report may not be about what the user thinks it is.
+type Warning = text_untouched | snapshot_changed
+
+fn Warning.message(self, snapshot_name: Str) -> Text {
+  match self {
+    :text_untouched =>
+      "the text wasn't changed. If your editor is still open, make its command wait."
+    :snapshot_changed =>
+      "{snapshot_name} changed while you edited, so the report is about the ring in the editor."
+  }
+}
 
 fn read_snapshot(path: Path) -> (NotedFile, Ring) fails io.Error | snapshot.Invalid {
   is_regular = io.stat(path)?.kind is some(:file)
@@ -100,22 +117,52 @@ fn edit_and_save(edit session: editing.Session, source: NotedFile, out: Output?)
   // A signal sets no deadline for this, so it can't risk a print that blocks.
   claim Console.print never called and io.print_error never called and io.report never called
 
+  claim if result.ending is :saved(ring) | :save_failed(ring, _) {
+    last user.any_editor returned :saved(text) and editing.means(text, ring)
+  }
+
   edited = session.run() catch e {
     reason = if tasks.is_canceled() { "interrupted" } else { "{e}" }
     mistakes = if e is editing.Stopped(:gave_up(found)) { found } else { [] }
-    return :stopped(mistakes, reason, session.changes.keep())
+    return Outcome { ending: :stopped(mistakes, reason), whereabouts: session.changes.keep() }
   }
+
+  var warnings = List<Warning>()
+  if session.is_untouched { warnings.push(:text_untouched) }
 
   // A snapshot that can't be read any more may be a new capture, so it counts as changed.
   is_stale = source.has_changed() catch e { e.reason is not :canceled }
   proof snapshot.encoding_undoes_decoding(bytes_of(source) else [])
   save(source, out, snapshot.encode(edited)) catch e {
     // In place, the refusal already says that the snapshot changed.
-    is_elsewhere = out is some(other) and not other.was_snapshot
-    return :save_failed(edited, is_stale and is_elsewhere, e, session.changes.keep())
+    if is_stale and out is some(other) and not other.was_snapshot {
+      warnings.push(:snapshot_changed)
+    }
+
+    return Outcome {
+      ending: :save_failed(edited, e),
+      warnings,
+      whereabouts: session.changes.keep(),
+    }
   }
 
-  :saved(edited, is_stale)
+  if is_stale { warnings.push(:snapshot_changed) }
+  Outcome { ending: :saved(edited), warnings }
+}
+
+fn Outcome.print(self, options: Options) -> u8 {
+  for warning in @warnings { messages.note(warning.message(options.file.text())) }
+  match @ending {
+    :saved(edited) => print_report(edited, options.in_order, :brief).code
+    :save_failed(edited, reason) => {
+      _ = print_report(edited, options.in_order, :brief)
+      messages.not_saved("couldn't save: {reason}", @whereabouts)
+    }
+    :stopped(mistakes, reason) => {
+      messages.note_mistakes(mistakes)
+      messages.not_saved("nothing was saved: {reason}", @whereabouts)
+    }
+  }
 }
 
 fn edit_snapshot(options: Options) -> u8 {
@@ -124,8 +171,11 @@ fn edit_snapshot(options: Options) -> u8 {
     save returned _ and last print_report returned exit and result == exit.code
   }
 
-  claim before print_report(_, is_in_order, form) {
-    is_in_order == options.in_order and form is :brief
+  claim before print_report(ring, is_in_order, form) {
+    is_in_order == options.in_order
+      and form is :brief
+      and last user.any_editor returned :saved(text)
+      and editing.means(text, ring)
   }
 
   claim before save(_, out, _) {
@@ -147,26 +197,7 @@ fn edit_snapshot(options: Options) -> u8 {
 
   var session = editing.Session.new(captured, options.in_order)
   outcome = signals.without_deadline(() => edit_and_save(edit session, source, out))
-  if session.is_untouched {
-    messages.note("the text wasn't changed. If your editor is still open, make its command wait.")
-  }
-
-  if outcome is :saved(_, true) | :save_failed(_, true, _, _) {
-    name = options.file.text()
-    messages.note("{name} changed while you edited, so the report is about the ring in the editor.")
-  }
-
-  match outcome {
-    :saved(edited, _) => print_report(edited, options.in_order, :brief).code
-    :save_failed(edited, _, reason, whereabouts) => {
-      _ = print_report(edited, options.in_order, :brief)
-      messages.not_saved("couldn't save: {reason}", whereabouts)
-    }
-    :stopped(mistakes, reason, whereabouts) => {
-      messages.note_mistakes(mistakes)
-      messages.not_saved("nothing was saved: {reason}", whereabouts)
-    }
-  }
+  outcome.print(options)
 }
 
 fn read_ring(path: Path, is_text: Bool) -> Ring {
