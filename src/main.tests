@@ -1,131 +1,19 @@
 // These tests run the real main on a simulated machine, with a scripted editor.
-import codec
-import file_changes
 import file_details
 import sim
 import system
-import tasks
 import unix
 import server/scenarios {
   CommandResult, main_host, read_file, read_file_bytes, run_command, start_command, write_file,
 }
-import ./error_marks
-import ./samples { RingParts, sample_bytes, sample_text }
-
-const all_clear = "No descriptor contradicts the driver's wrap counter.\n"
-
-const not_changed =
-  "ringedit: the text wasn't changed. If your editor is still open, make its command wait.\n"
-
-// Edits for the scripted editor. The first sets the used bit of the pending descriptor.
-const mark_used = "id 1 flags avail>id 1 flags avail used"
-
-fn marked_used_bytes() -> List<u8> {
-  var bytes = sample_bytes()
-  bytes[39] = 0x80
-  bytes
+import ./samples {
+  RingParts, broken_chain_bytes, marked_used_bytes, new_ring_bytes, sample_bytes, sample_text,
+  unmarked_chain_bytes,
 }
-
-const marked_used_report = """
-  Descriptor 1 contradicts the driver's wrap counter, 1: it has avail=1 used=1.
-  It's below the driver's next index, so it's from this lap and needs avail=1.
-  The device hasn't reached it, so it needs used=0.
-
-  """
-
-// Stands in for the shell that runs the editor. Each time it's opened, it takes one line from the
-// file "script", and does each of that line's steps. It copies what it was given to "seen".
-fn scripted_editor() -> u8 {
-  play_script() catch e { io.report(1, "editor: {e}") }
-}
-
-fn play_script() -> u8 {
-  file = system.any_path(Env.get("APP_FILE") else panic("the editor is given a file"))
-  var text = io.read_text(file)
-  io.save("seen", text)
-  script = io.read_text("script")
-  (steps, some(later)) = script.cut('\n') else panic("the editor was opened too often")
-  io.save("script", later)
-  for step in steps.split(';') {
-    match step.cut('>') {
-      (from, some(to)) => text = text.replace(from, to)
-      ("clear", none) => text = ""
-      ("unmark", none) => text = error_marks.remove(text)
-      ("renew", none) => io.remove(file)  // So it saves a new file, with the usual permissions.
-      ("block", none) => io.make_folders("out.bin")  // So a save to out.bin fails.
-      ("wait", none) => _ = tasks.sleep(1m)
-      ("abort", none) => return 1
-      ("rest", none) => {  // It waits, and quits without saving again.
-        _ = tasks.sleep(1m)
-        return 0
-      }
-      else => {}
-    }
-
-    io.save(file, text)
-  }
-
-  0
-}
-
-// Runs a test's commands on a machine whose editor is opened once for each line of `script`.
-fn with_editor(script: [Str], scene: fn()) {
-  scenarios.run(
-    main,
-    autostart: false,
-    settings: ["EDITOR=scripted"],
-    files: [
-      ("ring.bin", sample_bytes()),
-      ("script", script.map(line => "{line}\n").join("").bytes),
-      ("/tmp/other", "".bytes),
-    ],
-    other_programs: _ => scripted_editor(),
-    scene,
-  )
-}
-
-fn seen() -> Text { read_file("seen") else panic("the editor was opened") }
-
-// Returns the file that a command said it kept the user's text in.
-fn draft_path(outcome: CommandResult) -> Text {
-  (_, some(path)) = outcome.stderr.cut_text("your text is in ") else panic("no draft was named")
-  path.trim()
-}
-
-fn draft_of(outcome: CommandResult) -> Text {
-  read_file(draft_path(outcome)) else panic("the draft is missing")
-}
-
-fn details_of(path: Str) -> unix.Metadata {
-  found = main_host().run_function(() => file_details.metadata(system.any_path(path), follow: true))
-  found else panic("the file exists")
-}
-
-fn temporary_files() -> List<Text> {
-  paths = main_host().edit_disk(disk => disk.files.keys())
-  paths.filter(path => path.starts_with("/tmp/") and path != "/tmp/other")
-}
-
-// Sends a signal while the editor is at a "wait" step, and returns how the command ended.
-fn run_until_signal(signal: unix.SignalKind) -> CommandResult {
-  command = start_command("ring.bin")
-  scenarios.wait(1s)
-  command.signal(signal)
-  exit_code = command.wait_for_exit(20s) else panic("the command is still running")
-  CommandResult { exit_code, stdout: command.stdout(), stderr: command.stderr() }
-}
-
-// Calls `meddle` while the editor is at a "rest" step, and returns how the command ended.
-fn run_with_meddling(arguments: Str, meddle: fn()) -> CommandResult {
-  command = start_command(arguments)
-  scenarios.wait(1s)
-  meddle()
-  exit_code = command.wait_for_exit(5m) else panic("the command is still running")
-  CommandResult { exit_code, stdout: command.stdout(), stderr: command.stderr() }
-}
-
-fn refused(exit_code: Int, message: Str) -> CommandResult {
-  CommandResult { exit_code, stderr: "ringedit: {message}\n" }
+import ./scenes {
+  Meddling, all_clear, changed_meanwhile, contents_of, details_of, kept_path, kept_text, make_names,
+  mark_used, marked_used_report, names, not_changed, refused, run_and_interfere, seen,
+  temporary_files, with_editor, with_file,
 }
 
 test "an unchanged text gives back the same bytes" with scenarios {
@@ -136,12 +24,6 @@ test "an unchanged text gives back the same bytes" with scenarios {
     expect run_command("ring.bin -o out.bin")
       == CommandResult { stdout: all_clear, stderr: not_changed }
     expect read_file_bytes("out.bin") == sample_bytes()
-  })
-}
-
-test "an editor that returns at once gets a warning" with scenarios {
-  with_editor([""], () => {
-    expect run_command("ring.bin") == CommandResult { stdout: all_clear, stderr: not_changed }
   })
 }
 
@@ -221,25 +103,6 @@ test "-o may be a hard link to the snapshot, which is still left as it is" with 
   })
 }
 
-// Names for files that all start with the sample's bytes, each with the name that it leads to.
-const names: List<(Text, Text)> = [
-  ("ring.bin", "ring.bin"),
-  ("./ring.bin", "ring.bin"),
-  ("to-ring.bin", "ring.bin"),
-  ("hard.bin", "hard.bin"),
-  ("to-hard.bin", "hard.bin"),
-  ("copy.bin", "copy.bin"),
-]
-
-fn make_names() {
-  write_file("copy.bin", sample_bytes())
-  main_host().run_function(() => {
-    file_details.make_hard_link("ring.bin", "hard.bin")
-    file_details.make_symlink("ring.bin", "to-ring.bin")
-    file_details.make_symlink("hard.bin", "to-hard.bin")
-  })
-}
-
 test "a save changes the name that it was asked to, and no other" with scenarios {
   (input, input_leads_to) = names[each(0..names.size)]
   (option, saved_to) = if each(true, false) {
@@ -298,9 +161,8 @@ test "a hopeless -o is refused before the editor opens" with scenarios {
     ("ring.bin -o captures/old.bin/out.bin", `"captures/old.bin/out.bin": it isn't a folder`),
   )
 
-  new_ring = concat([[2, 0, 1, 1], List.filled(36, u8(0))])
   with_editor([""], () => {
-    for path in ["ring.bin", "captures/old.bin"] { write_file(path, new_ring) }
+    for path in ["ring.bin", "captures/old.bin"] { write_file(path, new_ring_bytes()) }
     before = main_host().edit_disk(disk => copy disk.files)
     expect run_command(arguments) == refused(2, message)
     expect main_host().edit_disk(disk => disk.files == before)
@@ -354,7 +216,7 @@ test "leaving the errors as they are gives up" with scenarios {
     ]
 
     expect outcome.stderr.lines().size == 3
-    expect draft_of(outcome).lines()[10]
+    expect kept_text(outcome.stderr).lines()[10]
       == "desc 0 addr 0x1122334455667788 len 1500 id 3 flags write avail used"
     expect read_file_bytes("ring.bin") == sample_bytes()
   })
@@ -368,7 +230,7 @@ test "changes are kept if the editor fails, at once or when it's reopened" with 
   )
   with_editor(script, () => {
     outcome = run_command("ring.bin")
-    expect outcome.exit_code == 3 and draft_of(outcome).contains("len 65")
+    expect outcome.exit_code == 3 and kept_text(outcome.stderr).contains("len 65")
     expect read_file_bytes("ring.bin") == sample_bytes()
   })
 }
@@ -384,12 +246,10 @@ test "earlier changes are kept if the editor empties its file and then fails" wi
 }
 
 test "if the disk is too full to keep the text, it's printed" with scenarios {
-  with_editor(["len 64>len 65;rest"], () => {
-    command = start_command("ring.bin")
-    scenarios.wait(1s)
-    scenarios.set_disk_fault(:full)
-    expect command.wait_for_exit(2m) == 3
-    expect command.stderr().ends_with(sample_text.replace("len 64", "len 65"))
+  with_editor(["len 64>len 65;sleep_then_quit"], () => {
+    outcome = run_and_interfere("ring.bin", _ => scenarios.set_disk_fault(:full))
+    expect outcome.exit_code == 3
+    expect outcome.stderr.ends_with(sample_text.replace("len 64", "len 65"))
     expect read_file_bytes("ring.bin") == sample_bytes()
   })
 }
@@ -397,7 +257,7 @@ test "if the disk is too full to keep the text, it's printed" with scenarios {
 test "only its owner can read the kept text, and nothing else is left behind" with scenarios {
   // The program writes the file after the user gives up, and the editor wrote it if it failed.
   with_editor(each<List<Str>>(["size>sise", ""], ["len 64>len 65;abort"]), () => {
-    path = draft_path(run_command("ring.bin"))
+    path = kept_path(run_command("ring.bin").stderr)
     expect details_of(path).mode == 0o600
     expect temporary_files() == [path]
   })
@@ -405,7 +265,7 @@ test "only its owner can read the kept text, and nothing else is left behind" wi
 
 test "the kept text is private even if the editor saved it as a new file" with scenarios {
   with_editor(["len 64>len 65;renew;abort"], () => {
-    expect details_of(draft_path(run_command("ring.bin"))).mode == 0o600
+    expect details_of(kept_path(run_command("ring.bin").stderr)).mode == 0o600
   })
 }
 
@@ -417,7 +277,7 @@ test "however an edit ends, all that's left behind is private, and is named" wit
     ["{change};size>sise", ""],
     ["{change};size>sise", "abort"],
     ["{change};abort"],
-    ["{change};wait"],  // The signal comes while the editor is open.
+    ["{change};sleep_then_save"],  // The signal comes while the editor is open.
   )
   with_editor((earlier + ending).map(line => line[..]), () => {
     command = start_command("ring.bin -o out.bin")
@@ -435,7 +295,7 @@ test "if the save fails, the ring is still checked and the changes are kept" wit
     outcome = run_command("ring.bin -o out.bin")
     expect outcome.exit_code == 3 and outcome.stdout == marked_used_report
     expect outcome.stderr.starts_with("ringedit: couldn't save: ")
-    expect draft_of(outcome).contains("id 1 flags avail used")
+    expect kept_text(outcome.stderr).contains("id 1 flags avail used")
   })
 }
 
@@ -466,64 +326,29 @@ test "a crash or a failing disk leaves the old -o file or the new one" with scen
 
 test "a snapshot that's replaced while the editor is open stays, and the changes are kept"
     with scenarios {
-  with_editor(["wait;len 64>len 65"], () => {
-    command = start_command("ring.bin")
-    scenarios.wait(1s)
-    write_file("ring.bin", marked_used_bytes())
-    expect command.wait_for_exit(2m) == 3
-    expect draft_of(CommandResult { stderr: command.stderr() }).contains("len 65")
+  with_editor(["sleep_then_save;len 64>len 65"], () => {
+    outcome = run_and_interfere("ring.bin", _ => write_file("ring.bin", marked_used_bytes()))
+    expect outcome.exit_code == 3 and kept_text(outcome.stderr).contains("len 65")
     expect read_file_bytes("ring.bin") == marked_used_bytes()
   })
 }
 
 test "a capture that's written to -o during the edit stays" with scenarios {
-  with_editor(["{mark_used};rest"], () => {
-    outcome = run_with_meddling("ring.bin -o out.bin", () => write_file("out.bin", "capture"))
+  with_editor(["{mark_used};sleep_then_quit"], () => {
+    outcome = run_and_interfere("ring.bin -o out.bin", _ => write_file("out.bin", "capture"))
     expect read_file("out.bin") == "capture"
     expect outcome.exit_code == 3 and outcome.stdout == marked_used_report
     expect outcome.stderr.starts_with("ringedit: couldn't save: \"out.bin\": ")
-    expect draft_of(outcome).contains("id 1 flags avail used")
+    expect kept_text(outcome.stderr).contains("id 1 flags avail used")
   })
-}
-
-fn changed_meanwhile(path: Str) -> Text {
-  "ringedit: {path} changed while you edited, so the report is about the ring in the editor.\n"
 }
 
 test "the all-clear for a snapshot that has been replaced comes with a warning" with scenarios {
-  with_editor(["rest"], () => {
-    expect run_with_meddling("ring.bin", () => write_file("ring.bin", marked_used_bytes()))
+  with_editor(["sleep_then_quit"], () => {
+    expect run_and_interfere("ring.bin", _ => write_file("ring.bin", marked_used_bytes()))
       == CommandResult { stdout: all_clear, stderr: not_changed + changed_meanwhile("ring.bin") }
     expect read_file_bytes("ring.bin") == marked_used_bytes()
   })
-}
-
-// What another program may do to a file while the editor is open.
-type Meddling = nothing | same_bytes | new_ring | emptied | too_long | removed
-
-// Returns what a file holds afterward, if it held `before`.
-fn Meddling.result(self, before: List<u8>?) -> List<u8>? {
-  match self {
-    :nothing | :same_bytes => before
-    :new_ring => broken_chain_bytes()
-    :emptied => List<u8>()
-    :too_long => concat([before else [], List.filled(snapshot.max_bytes, u8(0))])
-    :removed => none
-  }
-}
-
-fn Meddling.apply(self, path: Str) {
-  if self is :nothing { return }
-  after = @result(contents_of(path))
-  main_host().run_function(() => {
-    io.remove(system.any_path(path))
-    if after is some(bytes) { io.save(system.any_path(path), bytes) }
-  })
-}
-
-// Unlike read_file_bytes, this follows links.
-fn contents_of(path: Str) -> List<u8>? {
-  main_host().run_function(() => file_changes.snapshot(system.any_path(path)).bytes)
 }
 
 test "a save goes ahead just when its file holds what it did before the editor opened"
@@ -539,10 +364,10 @@ test "a save goes ahead just when its file holds what it did before the editor o
     ("", sample_bytes(), all_clear, 0)
   }
 
-  with_editor(["{step};rest"], () => {
+  with_editor(["{step};sleep_then_quit"], () => {
     make_names()
     before = contents_of(target)
-    outcome = run_with_meddling("ring.bin -o {target}", () => meddling.apply(target))
+    outcome = run_and_interfere("ring.bin -o {target}", _ => meddling.apply(target))
     expect outcome.stdout == report
     expect outcome.stderr.count(not_changed) == Int(not is_changed)
     if meddling.result(before) == before {
@@ -552,7 +377,9 @@ test "a save goes ahead just when its file holds what it did before the editor o
       expect outcome.exit_code == 3 and contents_of(target) == meddling.result(before)
       expect outcome.stderr.contains("ringedit: couldn't save: \"{target}\": ")
       expect temporary_files().size == Int(is_changed)
-      if is_changed { expect draft_of(outcome).contains("id 1 flags avail used") }
+      if is_changed {
+        expect kept_text(outcome.stderr).contains("id 1 flags avail used")
+      }
     }
   })
 }
@@ -563,9 +390,9 @@ test "a report on a snapshot that has changed never passes for one on the file" 
     each(("", true), ("-o ring.bin", true), ("-o to-ring.bin", true), ("-o out.bin", false))
   meddling = each(Meddling.all)
   step = each("", "len 64>len 0x40", mark_used)
-  with_editor(["{step};rest"], () => {
+  with_editor(["{step};sleep_then_quit"], () => {
     make_names()
-    outcome = run_with_meddling("{input} {option}", () => meddling.apply("ring.bin"))
+    outcome = run_and_interfere("{input} {option}", _ => meddling.apply("ring.bin"))
     expect outcome.stdout == if step == mark_used { marked_used_report } else { all_clear }
 
     left = meddling.result(sample_bytes())
@@ -573,7 +400,8 @@ test "a report on a snapshot that has changed never passes for one on the file" 
     if is_stale { expect contents_of("ring.bin") == left }
     if is_stale and is_in_place and step == mark_used {
       expect outcome.exit_code == 3 and outcome.stderr.starts_with("ringedit: couldn't save: ")
-      expect outcome.stderr.lines().size == 2 and draft_of(outcome).contains("1 flags avail used")
+      expect outcome.stderr.lines().size == 2
+        and kept_text(outcome.stderr).contains("1 flags avail used")
     } else {
       warnings = (if step == "" { not_changed } else { "" })
         + (if is_stale { changed_meanwhile(input) } else { "" })
@@ -585,9 +413,9 @@ test "a report on a snapshot that has changed never passes for one on the file" 
 
 test "the warning that the snapshot changed goes with any report, and only with one"
     with scenarios {
-  (ending, has_report) = each(("rest", true), ("wait;abort", false))
+  (ending, has_report) = each(("sleep_then_quit", true), ("sleep_then_save;abort", false))
   with_editor(["{mark_used};{ending}"], () => {
-    outcome = run_with_meddling("ring.bin -o out.bin", () => {
+    outcome = run_and_interfere("ring.bin -o out.bin", _ => {
       for path in ["ring.bin", "out.bin"] { write_file(path, broken_chain_bytes()) }
     })
 
@@ -597,25 +425,29 @@ test "the warning that the snapshot changed goes with any report, and only with 
 }
 
 test "of two edits that save to one file at once, one is saved and one is kept" with scenarios {
-  with_editor(["len 64>len 65;rest", "len 64>len 66;rest"], () => {
+  with_editor(["len 64>len 65;sleep_then_quit", "len 64>len 66;sleep_then_quit"], () => {
     if each(true, false) { write_file("out.bin", "old") }
     first = start_command("ring.bin -o out.bin")
-    expect scenarios.becomes_true(1s, () => read_file("script") == "len 64>len 66;rest\n")
+    expect scenarios.becomes_true(
+      1s,
+      () => read_file("script") == "len 64>len 66;sleep_then_quit\n",
+    )
     second = start_command("ring.bin -o out.bin")
     codes = (first.wait_for_exit(5m), second.wait_for_exit(5m))
     expect codes is (some(0), some(3)) | (some(3), some(0))
     (saved, kept, loser) = if codes.0 == 0 { (65, 66, second) } else { (66, 65, first) }
     expect run_command("--buffers out.bin").stdout.contains("readable {saved} ")
-    expect draft_of(CommandResult { stderr: loser.stderr() }).contains("len {kept} ")
+    expect kept_text(loser.stderr()).contains("len {kept} ")
   })
 }
 
 test "of two edits at once, the later doesn't overwrite the earlier" with scenarios {
-  with_editor(["wait;len 64>len 65", mark_used], () => {
-    slow = start_command(each("ring.bin", "ring.bin -o ring.bin"))
-    scenarios.wait(1s)
-    expect run_command("ring.bin").exit_code == 1
-    expect slow.wait_for_exit(2m) == 3
+  with_editor(["sleep_then_save;len 64>len 65", mark_used], () => {
+    slow = run_and_interfere(each("ring.bin", "ring.bin -o ring.bin"), _ => {
+      expect run_command("ring.bin").exit_code == 1
+    })
+
+    expect slow.exit_code == 3
     expect read_file_bytes("ring.bin") == marked_used_bytes()
   })
 }
@@ -623,15 +455,15 @@ test "of two edits at once, the later doesn't overwrite the earlier" with scenar
 test "a signal keeps the changes, from the open editor or from the one before" with scenarios {
   signal = each(unix.SignalKind.hup, :term)
   script = each<List<Str>>(
-    ["len 64>len 65;wait"],
-    ["len 64>len 65;size>sise", "wait"],
-    ["size>sise", "len 64>len 65;wait"],
+    ["len 64>len 65;sleep_then_save"],
+    ["len 64>len 65;size>sise", "sleep_then_save"],
+    ["size>sise", "len 64>len 65;sleep_then_save"],
   )
   with_editor(script, () => {
-    outcome = run_until_signal(signal)
+    outcome = run_and_interfere("ring.bin", limit: 20s, command => command.signal(signal))
     expect outcome.exit_code == signal.exit_code() and outcome.stdout == ""
     expect outcome.stderr.starts_with("ringedit: nothing was saved: interrupted\n")
-    expect draft_of(outcome).contains("len 65")
+    expect kept_text(outcome.stderr).contains("len 65")
     expect temporary_files().all(path => outcome.stderr.contains("{path}\n"))
     expect read_file_bytes("ring.bin") == sample_bytes()
   })
@@ -646,9 +478,9 @@ test "wherever a run is suspended, and for however long, a signal doesn't lose t
   is_signaled_first = each(true, false)
   operation = each(1..=most_file_operations)
   script = each<List<Str>>(
-    ["{mark_used};renew;rest"],
-    ["{mark_used};size>sise", "rest"],
-    ["size>sise", "sise>size;{mark_used};renew;rest"],
+    ["{mark_used};renew;sleep_then_quit"],
+    ["{mark_used};size>sise", "sleep_then_quit"],
+    ["size>sise", "sise>size;{mark_used};renew;sleep_then_quit"],
   )
   with_editor(script, () => {
     command = start_command("ring.bin")
@@ -669,27 +501,18 @@ test "wherever a run is suspended, and for however long, a signal doesn't lose t
     if operation == most_file_operations { expect suspension is none }  // So none was left out.
     if suspension is not none { expect exit_code == signal.exit_code() }
     if read_file_bytes("ring.bin") != marked_used_bytes() {
-      outcome = CommandResult { stderr: command.stderr() }
-      expect draft_of(outcome).contains("id 1 flags avail used")
-      expect details_of(draft_path(outcome)).mode == 0o600
+      expect kept_text(command.stderr()).contains("id 1 flags avail used")
+      expect details_of(kept_path(command.stderr())).mode == 0o600
     }
   })
 }
 
 test "a signal before any change leaves no file behind" with scenarios {
   signal = each(unix.SignalKind.hup, :term)
-  with_editor(["wait"], () => {
-    expect run_until_signal(signal) == refused(signal.exit_code(), "nothing was saved: interrupted")
+  with_editor(["sleep_then_save"], () => {
+    outcome = run_and_interfere("ring.bin", limit: 20s, command => command.signal(signal))
+    expect outcome == refused(signal.exit_code(), "nothing was saved: interrupted")
     expect temporary_files().is_empty()
-  })
-}
-
-// Runs a test's commands on a machine that has no editor, and checks that they change no file.
-fn with_file(name: Str, contents: [u8], scene: fn()) {
-  scenarios.run(main, autostart: false, files: [(name, contents)], () => {
-    before = main_host().edit_disk(disk => copy disk.files)
-    scene()
-    expect main_host().edit_disk(disk => disk.files == before)
   })
 }
 
@@ -709,7 +532,7 @@ test "--buffers lists the pending buffers, and then the report" with scenarios {
 }
 
 test "--buffers gives the count even if nothing is pending" with scenarios {
-  with_file("ring.bin", concat([[2, 0, 1, 1], List.filled(36, u8(0))]), () => {
+  with_file("ring.bin", new_ring_bytes(), () => {
     expect run_command("--buffers ring.bin")
       == CommandResult { stdout: "pending buffers 0 descriptors 0 of 2\n{all_clear}" }
   })
@@ -727,13 +550,6 @@ test "--buffers refuses a missing or invalid snapshot, and -o" with scenarios {
     expect outcome.exit_code == 2 and outcome.stdout == ""
     expect outcome.stderr.contains("--buffers saves nothing, so it can't go with -o")
   })
-}
-
-// The pending descriptor also has next and indirect, which makes two faults.
-fn broken_chain_bytes() -> List<u8> {
-  var bytes = sample_bytes()
-  bytes[38] = 0x85
-  bytes
 }
 
 const first_fault = "Descriptor 1 is indirect but is part of a chain.\n"
@@ -1135,7 +951,7 @@ test "a new ring opens as empty descriptors, below instructions that explain the
 
     """
   with_editor([""], () => {
-    write_file("ring.bin", concat([[2, 0, 1, 1], List.filled(36, u8(0))]))
+    write_file("ring.bin", new_ring_bytes())
     expect run_command("ring.bin") == CommandResult { stdout: all_clear, stderr: not_changed }
     expect seen() == text
   })
@@ -1150,18 +966,6 @@ test "an unchanged text keeps the address, length or id of a descriptor without 
     expect run_command("ring.bin") == CommandResult { stdout: all_clear, stderr: not_changed }
     expect read_file_bytes("ring.bin") == bytes
   })
-}
-
-// A chain of two descriptors, neither of which is marked as available.
-fn unmarked_chain_bytes() -> List<u8> {
-  hex = [
-    "0300 01 01 0200 0000",
-    "0010000000000000 02010000 0000 0100",
-    "0020000000000000 04030201 0200 0200",
-    "0000000000000000 00000000 0000 0000",
-  ]
-
-  codec.from_hex(hex.join("").replace(" ", "")) else panic("the sample is hexadecimal")
 }
 
 test "a snapshot's lengths are listed with their bytes in the right order" with scenarios {
@@ -1275,11 +1079,11 @@ test "--text alone is refused with a pointer to the help" with scenarios {
 
 // This is where it matters whether -o was the snapshot before the edit, or still is at the save.
 test "a link at -o that stops leading to the snapshot is saved to as another file" with scenarios {
-  with_editor(["{mark_used};rest"], () => {
+  with_editor(["{mark_used};sleep_then_quit"], () => {
     make_names()
     is_refused = each(true, false)
-    outcome = run_with_meddling("ring.bin -o to-ring.bin", () => {
-      (if is_refused { Meddling.new_ring } else { :same_bytes }).apply("to-ring.bin")
+    outcome = run_and_interfere("ring.bin -o to-ring.bin", _ => {
+      (if is_refused { Meddling.other_ring } else { :same_bytes }).apply("to-ring.bin")
       write_file("ring.bin", "capture")
     })
 

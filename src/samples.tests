@@ -17,14 +17,43 @@ pub fn sample_ring() -> Ring {
 
 // The snapshot of `sample_ring`, worked out by hand.
 pub fn sample_bytes() -> List<u8> {
-  hex = [
+  from_hex([
     "0300 01 01 0200 0100",
     "8877665544332211 dc050000 0200 8280",
     "0020000000000000 40000000 0100 8000",
     "0000000000000000 00000000 0000 0000",
-  ]
+  ])
+}
 
-  codec.from_hex(hex.join("").replace(" ", "")) else panic("the sample is hexadecimal")
+// The sample, with the used bit set in its pending descriptor.
+pub fn marked_used_bytes() -> List<u8> {
+  var bytes = sample_bytes()
+  bytes[39] = 0x80
+  bytes
+}
+
+// The sample, with next and indirect set in its pending descriptor, which makes two faults.
+pub fn broken_chain_bytes() -> List<u8> {
+  var bytes = sample_bytes()
+  bytes[38] = 0x85
+  bytes
+}
+
+// A pending chain of two descriptors, neither of which is marked as available.
+pub fn unmarked_chain_bytes() -> List<u8> {
+  from_hex([
+    "0300 01 01 0200 0000",
+    "0010000000000000 02010000 0000 0100",
+    "0020000000000000 04030201 0200 0200",
+    "0000000000000000 00000000 0000 0000",
+  ])
+}
+
+// A ring of two descriptors that nobody has used yet.
+pub fn new_ring_bytes() -> List<u8> { concat([[2, 0, 1, 1], List.filled(36, u8(0))]) }
+
+fn from_hex(lines: [Str]) -> List<u8> {
+  codec.from_hex(lines.join("").replace(" ", "")) else panic("the sample is hexadecimal")
 }
 
 // Generated values, from which `ring` makes a ring by bringing each index and id into range.
