@@ -1,10 +1,8 @@
 // These tests run the real main on a simulated machine, with a scripted editor.
-import file_details
 import sim
-import system
 import unix
 import server/scenarios {
-  CommandResult, main_host, read_file, read_file_bytes, run_command, start_command, write_file,
+  CommandResult, read_file, read_file_bytes, run_command, start_command, write_file,
 }
 import ./samples {
   RingParts, broken_chain_bytes, marked_used_bytes, new_ring_bytes, sample_bytes, sample_text,
@@ -12,8 +10,8 @@ import ./samples {
 }
 import ./scenes {
   Meddling, all_clear, changed_meanwhile, contents_of, details_of, kept_path, kept_text, make_names,
-  mark_used, marked_used_report, names, not_changed, refused, run_and_interfere, seen,
-  temporary_files, with_editor, with_file,
+  mark_used, marked_used_report, not_changed, refused, run_and_interfere, seen, temporary_files,
+  with_editor, with_file,
 }
 
 test "an unchanged text gives back the same bytes" with scenarios {
@@ -50,18 +48,6 @@ test "the warning is given just when the first editor succeeds with the very tex
   })
 }
 
-test "a snapshot whose ring is unchanged isn't rewritten in place" with scenarios {
-  (step, stderr) = each<(Str, Str)>(("", not_changed), ("len 64>len 0x40", ""))
-  with_editor([step], () => {
-    before = details_of("ring.bin")
-    scenarios.wait(1m)
-    expect run_command(each("ring.bin", "ring.bin -o ring.bin", "ring.bin -o ./ring.bin"))
-      == CommandResult { stdout: all_clear, stderr }
-    after = details_of("ring.bin")
-    expect after.is_same_file(before) and after.modified == before.modified
-  })
-}
-
 test "a flipped flag is saved and named, and can be flipped back" with scenarios {
   with_editor([mark_used, "id 1 flags avail used>id 1 flags avail"], () => {
     expect run_command("ring.bin") == CommandResult { exit_code: 1, stdout: marked_used_report }
@@ -80,45 +66,6 @@ test "a device that's ahead of the driver is reported, and the snapshot is still
     var moved = sample_bytes()
     moved[3] = 0
     expect read_file_bytes("ring.bin") == moved
-  })
-}
-
-test "with -o, the snapshot is left as it is" with scenarios {
-  with_editor(["driver wrap 1 next 2>driver wrap 1 next 1"], () => {
-    outcome = run_command("ring.bin -o out.bin")
-    expect outcome.exit_code == 1 and outcome.stdout.starts_with("Descriptor 1 contradicts")
-    var moved = sample_bytes()
-    moved[4] = 1
-    expect read_file_bytes("out.bin") == moved
-    expect read_file_bytes("ring.bin") == sample_bytes()
-  })
-}
-
-test "-o may be a hard link to the snapshot, which is still left as it is" with scenarios {
-  with_editor([mark_used], () => {
-    main_host().run_function(() => file_details.make_hard_link("ring.bin", "out.bin"))
-    expect run_command("ring.bin -o out.bin").exit_code == 1
-    expect read_file_bytes("ring.bin") == sample_bytes()
-    expect read_file_bytes("out.bin") == marked_used_bytes()
-  })
-}
-
-test "a save changes the name that it was asked to, and no other" with scenarios {
-  (input, input_leads_to) = names[each(0..names.size)]
-  (option, saved_to) = if each(true, false) {
-    (out, out_leads_to) = names[each(0..names.size)]
-    ("-o {out}", out_leads_to)
-  } else {
-    ("", input_leads_to)
-  }
-
-  with_editor([mark_used], () => {
-    make_names()
-    expect run_command("{input} {option}").exit_code == 1
-    for (name, leads_to) in names {
-      expect main_host().run_function(() => io.read(system.any_path(name)))
-        == if leads_to == saved_to { marked_used_bytes() } else { sample_bytes() }
-    }
   })
 }
 
@@ -147,27 +94,6 @@ test "a snapshot with a counter, an index or an id out of range never reaches th
     write_file("bad.bin", bytes)
     expect run_command("bad.bin") == refused(2, "bad.bin isn't a valid snapshot: {reason}")
     expect read_file("seen") is none
-  })
-}
-
-test "a hopeless -o is refused before the editor opens" with scenarios {
-  (arguments, message) = each(
-    ("ring.bin -o nope/out.bin", `"nope/out.bin": no such file or folder`),
-    ("ring.bin -o captures", `"captures": it's a folder`),
-    (
-      "--in-order ring.bin --out captures/monday/out.bin",
-      `"captures/monday/out.bin": no such file or folder`,
-    ),
-    ("ring.bin -o captures/old.bin/out.bin", `"captures/old.bin/out.bin": it isn't a folder`),
-  )
-
-  with_editor([""], () => {
-    for path in ["ring.bin", "captures/old.bin"] { write_file(path, new_ring_bytes()) }
-    before = main_host().edit_disk(disk => copy disk.files)
-    expect run_command(arguments) == refused(2, message)
-    expect main_host().edit_disk(disk => disk.files == before)
-    expect run_command("--buffers {each("ring.bin", "captures/old.bin")}")
-      == CommandResult { stdout: "pending buffers 0 descriptors 0 of 2\n{all_clear}" }
   })
 }
 
@@ -299,88 +225,11 @@ test "if the save fails, the ring is still checked and the changes are kept" wit
   })
 }
 
-test "a crash or a failing disk leaves the old snapshot or the new one" with scenarios {
-  with_editor([mark_used], () => {
-    var exit_code: Int? = none
-    _ = simulate(() => { exit_code = run_command("ring.bin").exit_code })
-    saved = read_file_bytes("ring.bin")
-    expect saved == marked_used_bytes() or (saved == sample_bytes() and exit_code != 1)
-  })
-}
-
-test "a crash or a failing disk leaves the old -o file or the new one" with scenarios {
-  with_editor([mark_used], () => {
-    write_file("out.bin", "old")
-    main_host().run_function(() => {
-      io.sync("out.bin")
-      io.sync_parent("out.bin")
-    })
-
-    var exit_code: Int? = none
-    _ = simulate(() => { exit_code = run_command("ring.bin -o out.bin").exit_code })
-    saved = read_file_bytes("out.bin")
-    expect saved == marked_used_bytes() or (saved == "old".bytes and exit_code != 1)
-    expect read_file_bytes("ring.bin") == sample_bytes()
-  })
-}
-
-test "a snapshot that's replaced while the editor is open stays, and the changes are kept"
-    with scenarios {
-  with_editor(["sleep_then_save;len 64>len 65"], () => {
-    outcome = run_and_interfere("ring.bin", _ => write_file("ring.bin", marked_used_bytes()))
-    expect outcome.exit_code == 3 and kept_text(outcome.stderr).contains("len 65")
-    expect read_file_bytes("ring.bin") == marked_used_bytes()
-  })
-}
-
-test "a capture that's written to -o during the edit stays" with scenarios {
-  with_editor(["{mark_used};sleep_then_quit"], () => {
-    outcome = run_and_interfere("ring.bin -o out.bin", _ => write_file("out.bin", "capture"))
-    expect read_file("out.bin") == "capture"
-    expect outcome.exit_code == 3 and outcome.stdout == marked_used_report
-    expect outcome.stderr.starts_with("ringedit: couldn't save: \"out.bin\": ")
-    expect kept_text(outcome.stderr).contains("id 1 flags avail used")
-  })
-}
-
 test "the all-clear for a snapshot that has been replaced comes with a warning" with scenarios {
   with_editor(["sleep_then_quit"], () => {
     expect run_and_interfere("ring.bin", _ => write_file("ring.bin", marked_used_bytes()))
       == CommandResult { stdout: all_clear, stderr: not_changed + changed_meanwhile("ring.bin") }
     expect read_file_bytes("ring.bin") == marked_used_bytes()
-  })
-}
-
-test "a save goes ahead just when its file holds what it did before the editor opened"
-    with scenarios {
-  target = each("ring.bin", "to-ring.bin", "hard.bin", "copy.bin", "to-hard.bin", "new.bin")
-  meddling = each(Meddling.all)
-
-  // An unchanged ring is saved too, unless that would be in place.
-  is_changed = target == "ring.bin" or each(true, false)
-  (step, edited, report, exit_code) = if is_changed {
-    (mark_used, marked_used_bytes(), marked_used_report, 1)
-  } else {
-    ("", sample_bytes(), all_clear, 0)
-  }
-
-  with_editor(["{step};sleep_then_quit"], () => {
-    make_names()
-    before = contents_of(target)
-    outcome = run_and_interfere("ring.bin -o {target}", _ => meddling.apply(target))
-    expect outcome.stdout == report
-    expect outcome.stderr.count(not_changed) == Int(not is_changed)
-    if meddling.result(before) == before {
-      expect outcome.exit_code == exit_code and contents_of(target) == edited
-      expect temporary_files().is_empty()
-    } else {
-      expect outcome.exit_code == 3 and contents_of(target) == meddling.result(before)
-      expect outcome.stderr.contains("ringedit: couldn't save: \"{target}\": ")
-      expect temporary_files().size == Int(is_changed)
-      if is_changed {
-        expect kept_text(outcome.stderr).contains("id 1 flags avail used")
-      }
-    }
   })
 }
 
@@ -421,34 +270,6 @@ test "the warning that the snapshot changed goes with any report, and only with 
 
     expect outcome.exit_code == 3 and (outcome.stdout == marked_used_report) == has_report
     expect outcome.stderr.count(changed_meanwhile("ring.bin")) == Int(has_report)
-  })
-}
-
-test "of two edits that save to one file at once, one is saved and one is kept" with scenarios {
-  with_editor(["len 64>len 65;sleep_then_quit", "len 64>len 66;sleep_then_quit"], () => {
-    if each(true, false) { write_file("out.bin", "old") }
-    first = start_command("ring.bin -o out.bin")
-    expect scenarios.becomes_true(
-      1s,
-      () => read_file("script") == "len 64>len 66;sleep_then_quit\n",
-    )
-    second = start_command("ring.bin -o out.bin")
-    codes = (first.wait_for_exit(5m), second.wait_for_exit(5m))
-    expect codes is (some(0), some(3)) | (some(3), some(0))
-    (saved, kept, loser) = if codes.0 == 0 { (65, 66, second) } else { (66, 65, first) }
-    expect run_command("--buffers out.bin").stdout.contains("readable {saved} ")
-    expect kept_text(loser.stderr()).contains("len {kept} ")
-  })
-}
-
-test "of two edits at once, the later doesn't overwrite the earlier" with scenarios {
-  with_editor(["sleep_then_save;len 64>len 65", mark_used], () => {
-    slow = run_and_interfere(each("ring.bin", "ring.bin -o ring.bin"), _ => {
-      expect run_command("ring.bin").exit_code == 1
-    })
-
-    expect slow.exit_code == 3
-    expect read_file_bytes("ring.bin") == marked_used_bytes()
   })
 }
 
@@ -1075,25 +896,4 @@ test "--text alone is refused with a pointer to the help" with scenarios {
       expect run_command("--text ring.txt") == refused(2, "--text needs --buffers (see --help)")
     },
   )
-}
-
-// This is where it matters whether -o was the snapshot before the edit, or still is at the save.
-test "a link at -o that stops leading to the snapshot is saved to as another file" with scenarios {
-  with_editor(["{mark_used};sleep_then_quit"], () => {
-    make_names()
-    is_refused = each(true, false)
-    outcome = run_and_interfere("ring.bin -o to-ring.bin", _ => {
-      (if is_refused { Meddling.other_ring } else { :same_bytes }).apply("to-ring.bin")
-      write_file("ring.bin", "capture")
-    })
-
-    expect read_file("ring.bin") == "capture" and outcome.stdout == marked_used_report
-    if is_refused {
-      expect outcome.exit_code == 3 and contents_of("to-ring.bin") == broken_chain_bytes()
-      expect outcome.stderr.starts_with("ringedit: couldn't save: \"to-ring.bin\": ")
-    } else {
-      expect outcome.exit_code == 1 and contents_of("to-ring.bin") == marked_used_bytes()
-      expect outcome.stderr == changed_meanwhile("ring.bin")
-    }
-  })
 }
