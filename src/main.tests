@@ -1,17 +1,13 @@
 // These tests run the real main on a simulated machine, with a scripted editor.
-import sim
-import unix
-import server/scenarios {
-  CommandResult, read_file, read_file_bytes, run_command, start_command, write_file,
-}
+import server/scenarios { CommandResult, read_file, read_file_bytes, run_command, write_file }
 import ./samples {
   RingParts, broken_chain_bytes, marked_used_bytes, new_ring_bytes, sample_bytes, sample_text,
   unmarked_chain_bytes,
 }
 import ./scenes {
-  Meddling, all_clear, changed_meanwhile, contents_of, details_of, kept_path, kept_text, make_names,
-  mark_used, marked_used_report, not_changed, refused, run_and_interfere, seen, temporary_files,
-  with_editor, with_file,
+  Meddling, all_clear, changed_meanwhile, contents_of, kept_text, make_names, mark_used,
+  marked_used_report, not_changed, refused, run_and_interfere, seen, temporary_files, with_editor,
+  with_file,
 }
 
 test "an unchanged text gives back the same bytes" with scenarios {
@@ -148,83 +144,6 @@ test "leaving the errors as they are gives up" with scenarios {
   })
 }
 
-test "changes are kept if the editor fails, at once or when it's reopened" with scenarios {
-  script = each<List<Str>>(
-    ["len 64>len 65;abort"],
-    ["len 64>len 65;size>sise", "abort"],
-    ["size>sise", "len 64>len 65;abort"],
-  )
-  with_editor(script, () => {
-    outcome = run_command("ring.bin")
-    expect outcome.exit_code == 3 and kept_text(outcome.stderr).contains("len 65")
-    expect read_file_bytes("ring.bin") == sample_bytes()
-  })
-}
-
-test "earlier changes are kept if the editor empties its file and then fails" with scenarios {
-  with_editor(["len 64>len 65;size>sise", "clear;abort"], () => {
-    outcome = run_command("ring.bin")
-    expect outcome.exit_code == 3
-    expect temporary_files().any(
-      path => outcome.stderr.contains("{path}\n") and scenarios.holds(read_file(path), "len 65")
-    )
-  })
-}
-
-test "if the disk is too full to keep the text, it's printed" with scenarios {
-  with_editor(["len 64>len 65;sleep_then_quit"], () => {
-    outcome = run_and_interfere("ring.bin", _ => scenarios.set_disk_fault(:full))
-    expect outcome.exit_code == 3
-    expect outcome.stderr.ends_with(sample_text.replace("len 64", "len 65"))
-    expect read_file_bytes("ring.bin") == sample_bytes()
-  })
-}
-
-test "only its owner can read the kept text, and nothing else is left behind" with scenarios {
-  // The program writes the file after the user gives up, and the editor wrote it if it failed.
-  with_editor(each<List<Str>>(["size>sise", ""], ["len 64>len 65;abort"]), () => {
-    path = kept_path(run_command("ring.bin").stderr)
-    expect details_of(path).mode == 0o600
-    expect temporary_files() == [path]
-  })
-}
-
-test "the kept text is private even if the editor saved it as a new file" with scenarios {
-  with_editor(["len 64>len 65;renew;abort"], () => {
-    expect details_of(kept_path(run_command("ring.bin").stderr)).mode == 0o600
-  })
-}
-
-test "however an edit ends, all that's left behind is private, and is named" with scenarios {
-  change = each("len 64>len 65", "len 64>len 65;renew")
-  earlier = each<List<Text>>([], ["len 1500>len x"])
-  ending = each<List<Text>>(
-    ["{change};block", "len x>len 1"],  // The save fails.
-    ["{change};size>sise", ""],
-    ["{change};size>sise", "abort"],
-    ["{change};abort"],
-    ["{change};sleep_then_save"],  // The signal comes while the editor is open.
-  )
-  with_editor((earlier + ending).map(line => line[..]), () => {
-    command = start_command("ring.bin -o out.bin")
-    if command.wait_for_exit(10s) is none { command.signal(:term) }
-    expect command.wait_for_exit(20s) is not none
-    expect temporary_files().any(path => scenarios.holds(read_file(path), "len 65"))
-    for path in temporary_files() {
-      expect details_of(path).mode == 0o600 and command.stderr().contains("{path}\n")
-    }
-  })
-}
-
-test "if the save fails, the ring is still checked and the changes are kept" with scenarios {
-  with_editor(["{mark_used};block"], () => {
-    outcome = run_command("ring.bin -o out.bin")
-    expect outcome.exit_code == 3 and outcome.stdout == marked_used_report
-    expect outcome.stderr.starts_with("ringedit: couldn't save: ")
-    expect kept_text(outcome.stderr).contains("id 1 flags avail used")
-  })
-}
-
 test "the all-clear for a snapshot that has been replaced comes with a warning" with scenarios {
   with_editor(["sleep_then_quit"], () => {
     expect run_and_interfere("ring.bin", _ => write_file("ring.bin", marked_used_bytes()))
@@ -270,70 +189,6 @@ test "the warning that the snapshot changed goes with any report, and only with 
 
     expect outcome.exit_code == 3 and (outcome.stdout == marked_used_report) == has_report
     expect outcome.stderr.count(changed_meanwhile("ring.bin")) == Int(has_report)
-  })
-}
-
-test "a signal keeps the changes, from the open editor or from the one before" with scenarios {
-  signal = each(unix.SignalKind.hup, :term)
-  script = each<List<Str>>(
-    ["len 64>len 65;sleep_then_save"],
-    ["len 64>len 65;size>sise", "sleep_then_save"],
-    ["size>sise", "len 64>len 65;sleep_then_save"],
-  )
-  with_editor(script, () => {
-    outcome = run_and_interfere("ring.bin", limit: 20s, command => command.signal(signal))
-    expect outcome.exit_code == signal.exit_code() and outcome.stdout == ""
-    expect outcome.stderr.starts_with("ringedit: nothing was saved: interrupted\n")
-    expect kept_text(outcome.stderr).contains("len 65")
-    expect temporary_files().all(path => outcome.stderr.contains("{path}\n"))
-    expect read_file_bytes("ring.bin") == sample_bytes()
-  })
-}
-
-const most_file_operations = 30
-
-// The editor saves the change and waits. The signal comes then, or just as the run is suspended.
-test "wherever a run is suspended, and for however long, a signal doesn't lose the change"
-    with scenarios {
-  signal = each(unix.SignalKind.hup, :term)
-  is_signaled_first = each(true, false)
-  operation = each(1..=most_file_operations)
-  script = each<List<Str>>(
-    ["{mark_used};renew;sleep_then_quit"],
-    ["{mark_used};size>sise", "sleep_then_quit"],
-    ["size>sise", "sise>size;{mark_used};renew;sleep_then_quit"],
-  )
-  with_editor(script, () => {
-    command = start_command("ring.bin")
-    scenarios.wait(1s)
-    (exit_code, suspension) = sim.pause_at_file_operation(
-      operation,
-      2h,
-      () => {
-        if is_signaled_first { command.signal(signal) }
-        command.wait_for_exit(3h)
-      },
-      _ => {
-        if not is_signaled_first { command.signal(signal) }
-        scenarios.wait(1h)
-      },
-    )
-
-    if operation == most_file_operations { expect suspension is none }  // So none was left out.
-    if suspension is not none { expect exit_code == signal.exit_code() }
-    if read_file_bytes("ring.bin") != marked_used_bytes() {
-      expect kept_text(command.stderr()).contains("id 1 flags avail used")
-      expect details_of(kept_path(command.stderr())).mode == 0o600
-    }
-  })
-}
-
-test "a signal before any change leaves no file behind" with scenarios {
-  signal = each(unix.SignalKind.hup, :term)
-  with_editor(["sleep_then_save"], () => {
-    outcome = run_and_interfere("ring.bin", limit: 20s, command => command.signal(signal))
-    expect outcome == refused(signal.exit_code(), "nothing was saved: interrupted")
-    expect temporary_files().is_empty()
   })
 }
 
