@@ -1,8 +1,10 @@
 // A driver and a device that follow virtio, and whose ring must never be blamed.
-import ./ring { Descriptor, Position }
-import ./samples { descriptor, indirect_bit, next_bit, write_bit }
+import ./ring { Descriptor }
+import ./samples {
+  SmallSize, avail_bit, both_bits, descriptor, indirect_bit, next_bit, position_after, used_bit,
+  write_bit,
+}
 
-type SmallSize = Int where 1 <= it <= 6
 type Few = Int where 0 <= it <= 2
 
 type Step =
@@ -27,12 +29,12 @@ fn Queue.new(size: Size, is_in_order: Bool) -> Queue {
   Queue { descriptors: List.filled(size, descriptor(0, length: 0)), is_in_order }
 }
 
-fn Queue.position(self, count: Int) -> Position {
-  Position { wrap: count / @descriptors.size % 2 == 0, next: u16(count % @descriptors.size) }
-}
-
 fn Queue.ring(self) -> Ring {
-  Ring { driver: @position(@offered), device: @position(@finished), descriptors: @descriptors }
+  Ring {
+    driver: position_after(@offered, @descriptors.size),
+    device: position_after(@finished, @descriptors.size),
+    descriptors: @descriptors,
+  }
 }
 
 // The driver takes the lowest free id, and writes it only in the chain's last descriptor.
@@ -42,8 +44,8 @@ fn Queue.offer(edit self, chain: [Descriptor]) {
   while @unfinished.any(buffer => buffer.id == id) { id += 1 }
   @unfinished.push(Unfinished { id, count: chain.size })
   for at, part in chain {
-    driver = @position(@offered)
-    flags = part.flags | if driver.wrap { 0x0080 } else { 0x8000 }
+    driver = position_after(@offered, @descriptors.size)
+    flags = part.flags | if driver.wrap { avail_bit } else { used_bit }
     @descriptors[driver.next] = if at + 1 < chain.size {
       descriptor(flags | next_bit, part.length)
     } else {
@@ -57,8 +59,8 @@ fn Queue.offer(edit self, chain: [Descriptor]) {
 // The device writes one used descriptor at its own next index, wherever the buffers were, and moves
 // on by as many descriptors as they took.
 fn Queue.finish(edit self, from: Size, to: Size) {
-  device = @position(@finished)
-  flags: u16 = if device.wrap { 0x8080 } else { 0 }
+  device = position_after(@finished, @descriptors.size)
+  flags: u16 = if device.wrap { both_bits } else { 0 }
   @descriptors[device.next] = descriptor(flags, length: 1, id: @unfinished[to - 1].id)
   @finished += @unfinished[from..to].sum(buffer => buffer.count)
   @unfinished.remove_range(from, to)

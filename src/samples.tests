@@ -1,4 +1,4 @@
-// Rings that the tests of several modules share.
+// Rings, and the parts to build them from, that the tests of several modules share.
 import codec
 import ./ring { Descriptor, Position, Ring }
 
@@ -88,6 +88,17 @@ pub const sample_text = """
 pub const next_bit: u16 = 0x0001
 pub const write_bit: u16 = 0x0002
 pub const indirect_bit: u16 = 0x0004
+pub const avail_bit: u16 = 0x0080
+pub const used_bit: u16 = 0x8000
+pub const both_bits = avail_bit | used_bit
+
+// A ring this small wraps around within a few steps.
+pub type SmallSize = Int where 1 <= it <= 6
+
+// Where a driver or a device is once it has passed `count` descriptors of a new ring.
+pub fn position_after(count: Int, ring_size: Int) -> Position {
+  Position { wrap: count / ring_size % 2 == 0, next: u16(count % ring_size) }
+}
 
 pub fn descriptor(flags: u16, length: u32 = 16, id: u16 = 0) -> Descriptor {
   Descriptor { address: 0, length, id, flags }
@@ -97,8 +108,8 @@ pub fn descriptor(flags: u16, length: u32 = 16, id: u16 = 0) -> Descriptor {
 pub fn ring_with_pending(start: Int, count: Int, take descriptors: List<Descriptor>) -> Ring {
   size = descriptors.size
   Ring {
-    driver: Position { wrap: start + count < size, next: u16((start + count) % size) },
-    device: Position { wrap: true, next: u16(start) },
+    driver: position_after(start + count, size),
+    device: position_after(start, size),
     descriptors,
   }
 }

@@ -1,10 +1,5 @@
 import ./ring { Descriptor, Position }
-import ./samples { RingParts }
-
-// The masks are virtio's, written out so that the tests don't rely on `Flag`.
-const avail_bit: u16 = 0x0080
-const used_bit: u16 = 0x8000
-const both_bits = avail_bit | used_bit
+import ./samples { RingParts, SmallSize, avail_bit, both_bits, position_after, used_bit }
 
 fn at(wrap: Int, next: u16) -> Position { Position { wrap: wrap == 1, next } }
 
@@ -65,20 +60,14 @@ type Queue { flags: List<u16>, offered: Int = 0, finished: Int = 0 }
 // The device skips the later descriptors of a chain, and leaves their flags alone.
 type Step = offer | mark_used | skip
 
-type SmallSize = Int where 1 <= it <= 5
-
-fn Queue.position(self, count: Int) -> Position {
-  Position { wrap: count / @flags.size % 2 == 0, next: u16(count % @flags.size) }
-}
-
 fn Queue.step(edit self, step: Step) {
   if step is :offer {
     if @offered - @finished == @flags.size { return }
-    driver = @position(@offered)
+    driver = position_after(@offered, @flags.size)
     @flags[driver.next] = if driver.wrap { avail_bit } else { used_bit }
     @offered += 1
   } else if @finished < @offered {
-    device = @position(@finished)
+    device = position_after(@finished, @flags.size)
     if step is :mark_used {
       @flags[device.next] = if device.wrap { both_bits } else { 0 }
     }
@@ -87,7 +76,9 @@ fn Queue.step(edit self, step: Step) {
   }
 }
 
-fn Queue.ring(self) -> Ring { ring_of(@position(@offered), @position(@finished), @flags) }
+fn Queue.ring(self) -> Ring {
+  ring_of(position_after(@offered, @flags.size), position_after(@finished, @flags.size), @flags)
+}
 
 fn Queue.flipped(self, index: Size, bit: u16) -> Ring {
   var ring = @ring()
