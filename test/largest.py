@@ -1,36 +1,26 @@
 #!/usr/bin/env python3
 """Runs the largest ring that a snapshot can hold through the built program, $PROGRAM."""
-import os
 import random
-import struct
-import subprocess
 from pathlib import Path
 
-SIZE = 65535
-AVAIL = 0x80
+import harness
+from harness import AVAIL, LARGEST_SIZE as SIZE, PROGRAM
 
 
 def snapshot(contradictions):
     """Both sides are at 40000 with their counters at 1, and all else that's free is random."""
     rng = random.Random(1)
-    parts = [struct.pack("<HBBHH", SIZE, 1, 1, 40000, 40000)]
+    descriptors = []
     for index in range(SIZE):
         avail = (index < 40000) != (index in contradictions)
         flags = rng.getrandbits(16) & ~AVAIL | (AVAIL if avail else 0)
-        fields = rng.getrandbits(64), rng.getrandbits(32), rng.randrange(SIZE), flags
-        parts.append(struct.pack("<QIHH", *fields))
-    return b"".join(parts)
+        descriptors.append((rng.getrandbits(64), rng.getrandbits(32), rng.randrange(SIZE), flags))
+    return harness.pack(descriptors, driver=(1, 40000), device=(1, 40000))
 
 
-def run(contents, editor):
+def edit(contents, editor):
     Path("ring.bin").write_bytes(contents)
-    return subprocess.run(
-        [os.environ["PROGRAM"], "ring.bin", "-o", "out.bin"],
-        env={**os.environ, "VISUAL": editor, "TMPDIR": os.getcwd()},
-        capture_output=True,
-        text=True,
-        timeout=60,
-    )
+    return harness.run([PROGRAM, "ring.bin", "-o", "out.bin"], editor)
 
 
 for contradictions, code, report in [
@@ -39,26 +29,26 @@ for contradictions, code, report in [
     ({0, 65534}, 1, "Descriptor 65534 "),
 ]:
     original = snapshot(contradictions)
-    result = run(original, "true")
+    result = edit(original, "true")
     assert result.returncode == code and result.stdout.startswith(report), result
     assert Path("out.bin").read_bytes() == original
 
 # An error on every descriptor's line.
-result = run(snapshot(set()), "sed -i 's/ len / length /'")
+result = edit(snapshot(set()), "sed -i 's/ len / length /'")
 assert result.returncode == 3, result.returncode
 assert result.stderr.count("expected `desc") == SIZE
 
-result = run(snapshot(set()) + b"\0", "true")
+result = edit(snapshot(set()) + b"\0", "true")
 assert result.returncode == 2, result
 
 # A new ring is shown as all empty.
-new = struct.pack("<HBBHH", SIZE, 1, 1, 0, 0) + bytes(16 * SIZE)
-result = run(new, """sh -c 'cp "$0" shown.txt'""")
+new = harness.new_ring(SIZE)
+result = edit(new, """sh -c 'cp "$0" shown.txt'""")
 assert result.returncode == 0 and Path("out.bin").read_bytes() == new, result
 shown = Path("shown.txt").read_text().splitlines()
 assert shown[-SIZE:] == [f"desc {index} empty" for index in range(SIZE)]
 
 # It saves the same bytes if every other line is spelled out.
 Path("out.bin").unlink()
-result = run(new, "sed -i '/^desc .*[02468] /s/empty/addr 0 len 0 id 0 flags/'")
+result = edit(new, "sed -i '/^desc .*[02468] /s/empty/addr 0 len 0 id 0 flags/'")
 assert result.returncode == 0 and Path("out.bin").read_bytes() == new, result

@@ -3,27 +3,26 @@
 
 Each listing is compared with a plain model's, for the snapshot and for its text.
 """
-import os
 import random
 import resource
-import struct
-import subprocess
 from pathlib import Path
 
-SIZE = 65535
+import harness
+from harness import AVAIL, INDIRECT, LARGEST_SIZE as SIZE, NEXT, PROGRAM, USED, WRITE
+
 START = 40000  # Both sides are here, a lap apart, so the whole ring is pending.
 ORDER = [*range(START, SIZE), *range(START)]
-NEXT, WRITE, INDIRECT, AVAIL, USED = 1, 2, 4, 0x80, 0x8000
 LONGEST = 0xFFFFFFFF
 UNCHANGED = "ringedit: the text wasn't changed. If your editor is still open, make its command wait.\n"
 
 
 def snapshot(descriptors):
     """`descriptors` has each one's length, id and flags, without avail and used."""
-    return struct.pack("<HBBHH", SIZE, 0, 1, START, START) + b"".join(
-        struct.pack("<QIHH", 0, length, number, flags | (USED if index < START else AVAIL))
+    offered = [
+        (0, length, number, flags | (USED if index < START else AVAIL))
         for index, (length, number, flags) in enumerate(descriptors)
-    )
+    ]
+    return harness.pack(offered, driver=(0, START), device=(1, START))
 
 
 def model(descriptors):
@@ -71,13 +70,7 @@ def model(descriptors):
 def run(*arguments, **settings):
     """Returns the exit code and the lines that were printed."""
     before = resource.getrusage(resource.RUSAGE_CHILDREN).ru_utime
-    result = subprocess.run(
-        [os.environ["PROGRAM"], "--in-order", *arguments],
-        env={"PATH": os.environ["PATH"], **settings},
-        capture_output=True,
-        text=True,
-        timeout=60,
-    )
+    result = harness.run([PROGRAM, "--in-order", *arguments], **settings)
     assert result.stderr == ("" if "--buffers" in arguments else UNCHANGED), result.stderr
 
     # This is processor time, so a busy machine doesn't fail the test.
@@ -106,10 +99,10 @@ for name, descriptor_at in {
     # This editor only keeps a copy of the text. The edit's report stops at the first fault.
     report = [line for line in lines if line[0].isupper()][:2]
     editor = """sh -c 'cp "$0" ring.txt'"""
-    assert run("ring.bin", VISUAL=editor, TMPDIR=os.getcwd()) == (code, report), name
+    assert run("ring.bin", editor=editor) == (code, report), name
 
     # A listing needs no editor and no temporary folder.
     before = files()
-    assert run("--buffers", "ring.bin", TMPDIR="missing") == (code, lines), name
-    assert run("--buffers", "--text", "ring.txt", TMPDIR="missing") == (code, lines), name
+    assert run("--buffers", "ring.bin", temp_folder="missing") == (code, lines), name
+    assert run("--buffers", "--text", "ring.txt", temp_folder="missing") == (code, lines), name
     assert files() == before, name

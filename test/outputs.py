@@ -1,19 +1,21 @@
 #!/usr/bin/env python3
-"""Gives the built program, $PROGRAM, each kind of place for -o, with an editor that prints.
+"""Gives the built program, $PROGRAM, each kind of place to save to, with an editor that prints.
 
-The place has to get the snapshot and nothing else. If the editor or the report would write there
-too, it has to be refused before the editor opens.
+- The place that -o names has to get the snapshot and nothing else. If the editor or the report
+  would write there too, it has to be refused before the editor opens.
+- A pipe or a huge file at -o has to be left alone if it changes during the edit.
+- A path has to be refused at once just when the system couldn't write a file there.
+- A snapshot that can't be saved in place still has to open.
 """
 import itertools
 import os
-import struct
 import subprocess
-import tempfile
 from pathlib import Path
 
-RING = struct.pack("<HBBHH", 2, 1, 1, 0, 0) + bytes(32)
+import harness
+
+RING = harness.new_ring(2)
 EDITOR = "touch opened; echo screen; echo warning >&2; true"
-TOP = os.getcwd()
 
 
 def run(arguments, setup="", meanwhile="true"):
@@ -21,14 +23,9 @@ def run(arguments, setup="", meanwhile="true"):
 
     The editor runs `meanwhile`.
     """
-    os.chdir(tempfile.mkdtemp(dir=TOP))
-    Path("ring.bin").write_bytes(RING)
-    return subprocess.run(
-        ["bash", "-o", "pipefail", "-c", f'{setup}\n"$PROGRAM" ring.bin {arguments}'],
-        env={**os.environ, "VISUAL": f"{meanwhile}; {EDITOR}", "TMPDIR": os.getcwd()},
-        capture_output=True,
-        timeout=30,
-    ).returncode
+    harness.enter_new_folder(RING)
+    command = ["bash", "-o", "pipefail", "-c", f'{setup}\n"$PROGRAM" ring.bin {arguments}']
+    return harness.run(command, f"{meanwhile}; {EDITOR}", timeout=30).returncode
 
 
 for arguments in [

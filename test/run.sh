@@ -18,8 +18,8 @@ expect_text() {
   grep -qF -- "$2" "$1" || { echo "expected '$2' in $1, but got: $(cat "$1")"; exit 1; }
 }
 
-mkdir drafts
-export TMPDIR="$PWD/drafts"
+mkdir temp
+export TMPDIR="$PWD/temp"
 unset VISUAL
 umask 0  # The kept text has to be private whatever this is.
 
@@ -47,15 +47,15 @@ END
 expect_exit 1 env EDITOR="sh editor.sh" "$PROGRAM" ring.bin
 expect_text out 'Descriptor 1 contradicts'
 { head -c 38 original.bin; printf '\200\0'; } | cmp - ring.bin
-test -z "$(ls -A drafts)"
+test -z "$(ls -A temp)"
 
 # This one never corrects its mistake, so the text is kept and the snapshot isn't touched.
 echo 'size 0' > bad.txt
 cp original.bin ring.bin
 expect_exit 3 env EDITOR="cp bad.txt" "$PROGRAM" ring.bin
 cmp original.bin ring.bin
-cmp bad.txt drafts/ringedit-*.txt
-ls -l drafts/ringedit-*.txt > listing
+cmp bad.txt temp/ringedit-*.txt
+ls -l temp/ringedit-*.txt > listing
 expect_text listing '-rw-------'
 
 # A snapshot from a pipe can't be read twice, and doesn't count as changed. Nor does a file that

@@ -4,15 +4,16 @@ import fcntl
 import os
 import pty
 import signal
-import struct
 import subprocess
-import tempfile
 import termios
 import time
 from pathlib import Path
 
+import harness
+from harness import PROGRAM, TOP
+
 # A new ring that's more than a pipe can hold.
-ORIGINAL = struct.pack("<HBBHH", 8192, 1, 1, 0, 0) + bytes(16 * 8192)
+ORIGINAL = harness.new_ring(8192)
 
 # Pieces of an editor, which is a shell script.
 CHANGE = """sed -i '/^desc/s/empty/addr 0 len 77 id 0 flags/' "$1"\n"""
@@ -22,15 +23,14 @@ STAY_OPEN = "touch ready; exec sleep 60\n"
 
 def start(editor, *options, **how):
     """Starts the program in a new folder, and in a process group of its own."""
-    os.chdir(tempfile.mkdtemp(dir=TOP))
-    os.mkdir("drafts")
-    Path("ring.bin").write_bytes(ORIGINAL)
+    harness.enter_new_folder(ORIGINAL)
+    os.mkdir("temp")
     Path("editor.sh").write_text(editor)
-    return subprocess.Popen(
-        [os.environ["PROGRAM"], "ring.bin", *options],
-        env={**os.environ, "VISUAL": "exec sh editor.sh", "TMPDIR": os.path.abspath("drafts")},
+    return harness.start(
+        [PROGRAM, "ring.bin", *options],
+        editor="exec sh editor.sh",
+        temp_folder="temp",
         start_new_session=True,
-        text=True,
         **{"stderr": subprocess.PIPE, **how},
     )
 
@@ -50,13 +50,11 @@ def ended_by(number, program):
     return errors
 
 
-def only_draft():
-    [draft] = Path("drafts").iterdir()
-    assert "len 77" in draft.read_text()
-    return draft.absolute()
+def only_kept_file():
+    [kept] = Path("temp").iterdir()
+    assert "len 77" in kept.read_text()
+    return kept.absolute()
 
-
-TOP = os.getcwd()
 
 # Under nohup or in the background, the program would inherit these as ignored.
 signal.signal(signal.SIGHUP, signal.SIG_DFL)
@@ -71,13 +69,13 @@ for number in signal.SIGHUP, signal.SIGTERM:
             wait_until_ready()
             send(program.pid, number)
             errors = ended_by(number, program)
-            assert errors.endswith(f"your text is in {only_draft()}\n"), errors
+            assert errors.endswith(f"your text is in {only_kept_file()}\n"), errors
 
         program = start(STAY_OPEN)
         wait_until_ready()
         send(program.pid, number)
         assert ended_by(number, program).startswith("ringedit: nothing was saved: ")
-        assert not os.listdir("drafts")
+        assert not os.listdir("temp")
 
 # The run is suspended while it waits for its editor to close, for longer than any grace period.
 program = start(CHANGE + SPOIL_ONCE + "trap '' HUP\n" + STAY_OPEN)
@@ -88,8 +86,8 @@ program.send_signal(signal.SIGSTOP)
 time.sleep(11)
 program.send_signal(signal.SIGCONT)
 errors = ended_by(signal.SIGTERM, program)
-assert errors.endswith(f"your text is in {only_draft()}\n"), errors
-assert only_draft().stat().st_mode & 0o777 == 0o600
+assert errors.endswith(f"your text is in {only_kept_file()}\n"), errors
+assert only_kept_file().stat().st_mode & 0o777 == 0o600
 
 # The terminal's window is closed, so that nothing can be printed any more.
 window, terminal = pty.openpty()
@@ -103,7 +101,7 @@ program = start(
 wait_until_ready()
 os.close(window)
 ended_by(signal.SIGHUP, program)
-only_draft()
+only_kept_file()
 
 # A signal that was ignored from the start, as under nohup, doesn't stop the edit.
 for number in signal.SIGHUP, signal.SIGTERM:
@@ -123,28 +121,28 @@ assert Path("ring.bin").read_bytes()[16] == 77
 os.mkfifo(f"{TOP}/pipe")
 program = start(CHANGE + "touch ready", "-o", f"{TOP}/pipe", stdout=subprocess.DEVNULL)
 wait_until_ready()
-while os.listdir("drafts"):
+while os.listdir("temp"):
     time.sleep(0.01)
 program.terminate()
-assert ended_by(signal.SIGTERM, program).endswith(f"your text is in {only_draft()}\n")
+assert ended_by(signal.SIGTERM, program).endswith(f"your text is in {only_kept_file()}\n")
 
 # So does Ctrl-C, here while the reader takes nothing.
 program = start(CHANGE, "-o", f"{TOP}/pipe", stdout=subprocess.DEVNULL)
 with open(f"{TOP}/pipe", "rb"):
     program.send_signal(signal.SIGINT)
-    assert ended_by(signal.SIGINT, program).endswith(f"your text is in {only_draft()}\n")
+    assert ended_by(signal.SIGINT, program).endswith(f"your text is in {only_kept_file()}\n")
 
 # Nobody reads the verdict that follows a failed save, as after `| head`.
 reader, writer = os.pipe()
 os.close(reader)
 program = start(CHANGE + "mkdir out.bin", "-o", "out.bin", stdout=writer)
 program.communicate(timeout=30)
-only_draft()
+only_kept_file()
 
 # Nor does anybody read the errors that the user gave up on.
 program = start(CHANGE + SPOIL_ONCE, stderr=writer)
 program.wait(timeout=30)
-only_draft()
+only_kept_file()
 
 # The errors that the user gave up on are more than a pipe holds, and its reader has paused, as
 # `2>&1 | less` does. The first byte shows that the program is printing them.
@@ -152,7 +150,7 @@ program = start(CHANGE + """sed -i 's/flags$/flags avial/' "$1"\n""")
 os.read(program.stderr.fileno(), 1)
 program.terminate()
 assert program.wait(timeout=30) == -signal.SIGTERM
-only_draft()
+only_kept_file()
 
 # That pipe is already full when a signal closes the editor. The run still ends.
 reader, writer = os.pipe()
@@ -161,4 +159,4 @@ program = start(CHANGE + SPOIL_ONCE + STAY_OPEN, stderr=writer)
 wait_until_ready()
 program.terminate()
 assert program.wait(timeout=30) == -signal.SIGTERM
-only_draft()
+only_kept_file()
