@@ -3,6 +3,7 @@ part of editing
 
 import ../snapshot
 
+// This is the round trip that users rely on, since it's of the very text that the editor gets.
 pub proof fn unchanged_text_gives_original_bytes(bytes: [u8], is_in_order: Bool) {
   claim if snapshot.decode(bytes) returns ring {
     snapshot.encode(ring_text.parse(error_marks.remove(opening_text(ring, is_in_order)))) == bytes

@@ -1,4 +1,4 @@
-// What a text means, and that one that wasn't changed gives back the snapshot that it came from.
+// What a text means, and that parsing undoes formatting.
 part of ring_text
 
 import ../snapshot
@@ -9,7 +9,9 @@ pub proof fn parsing_undoes_formatting(ring: Ring, comment: Str) {
   written_lines_describe(format(ring, comment).lines(), ring)
 }
 
-pub proof fn unchanged_text_gives_original_bytes(bytes: [u8], comment: Str) {
+// This is the format's own round trip, with any comment. Users rely on the one that goes through
+// the editor, `editing.unchanged_text_gives_original_bytes`.
+pub proof fn bytes_survive_formatting_and_parsing(bytes: [u8], comment: Str) {
   claim if snapshot.decode(bytes) returns ring {
     snapshot.encode(parse(format(ring, comment))) == bytes
   }

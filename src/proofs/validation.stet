@@ -1,13 +1,7 @@
-// The rule agrees with virtio. The first three lemmas show that a correct driver and device are
-// never blamed, however long they run, and the last that a ring that passes can't mislead a device.
+// The rule for the avail and used bits agrees with virtio. No correct step of one descriptor makes
+// those bits contradict it, and a ring that passes can't mislead a device. The lemmas in
+// proofs/findings.stet cover the whole check, with its faults, from a new ring on.
 part of validation
-
-pub proof fn new_ring_passes(ring: Ring) {
-  require ring.driver == Position { wrap: true, next: 0 }, ring.device == ring.driver
-  require every descriptor in ring.descriptors { descriptor.flags == 0 }
-
-  claim validate(ring).is_consistent()
-}
 
 // The driver fills its next descriptor, unless the ring is full.
 pub proof fn offering_passes(before: Ring, after: Ring, offered: Descriptor) {
