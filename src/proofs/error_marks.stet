@@ -36,8 +36,6 @@ proof fn next_line(lines: [[u8]], at: Int) {
     } else {
       before + lines[at].trim_end_chars("\r") + ['\n']
     }
-
-  prove unmarked(lines[..at + 1]) == unmarked(lines[..at]) + unmarked([lines[at]])
 }
 
 proof fn removed_lines(text: Str) {
@@ -73,8 +71,5 @@ proof fn no_byte_order_mark_is_left(text: [u8]) {
   claim not text.replace("\u{feff}", "").contains("\u{feff}")
   claim not text.replace("\u{feff}", "").starts_with("\u{feff}")
 
-  if text.find_bytes("\u{feff}") is some(at) {
-    no_byte_order_mark_is_left(text[at + 3..])
-    utf8_replaced(text[at + 3..], "\u{feff}", "")
-  }
+  if text.find_bytes("\u{feff}") is some(at) { no_byte_order_mark_is_left(text[at + 3..]) }
 }

@@ -67,9 +67,8 @@ pub proof fn written_lines_describe(lines: [[u8]], ring: Ring) {
   claim describe(lines, ring)
 
   spec comments = comment_count(lines, ring)
-  prove saying_lines(lines[..comments]) == []
 
-  // Each of the other lines says its entry, so none of them is left out.
+  // Each line after the comments says its entry, so none of them is left out.
   prove saying_lines(lines[comments..]) == lines[comments..]
 }
 
@@ -147,7 +146,6 @@ pub proof fn description_is_not_blank(text: Str, ring: Ring) {
 
   spec line = saying_lines(text.lines())[0]
   prove entry.says(line, entry_at(ring, 0))
-  prove line.has('s')
   lines_have_no_other_bytes(text, 's')
 }
 
