@@ -27,17 +27,12 @@ None.
 - **The ring.** Its size is from 1 to 65,535, and needn't be a power of two. The device's next index
   is its own: the place where it will write its next used descriptor. It isn't the driver's later
   view of that, such as Linux's `last_used_idx`.
-- **The text.** Its lines go in a fixed order: size, driver, device, and the descriptors from 0. To
-  resize the ring, change the size and add or delete descriptors to match. Numbers are decimal, or
-  hexadecimal after `0x`. Names are in lower case, and `#` starts a comment. Flag bits that virtio
-  doesn't define are kept, and go by number, as in `bit3`.
 - **Errors in the text.** Lines that can't be read are reported first. Ranges and order are checked
   once they all can be. The error for a malformed descriptor's line, such as `desc 1 empty avail`,
   quotes the long form. A line that starts with `#!` is taken for an error mark, and is removed,
   even if the user wrote it.
 - **`--text`** reads a file as if the editor had saved it, so byte order marks and `#!` lines are
   ignored, and a comment needn't be UTF-8. An empty file's error is that the `size` line is missing.
-- **The editor.** There's no default one, so VISUAL or EDITOR has to be set.
 - **Where `-o` saves.**
   - If it names the snapshot itself, or a symbolic link to it, that's an edit in place. So an
     unchanged ring isn't saved, and if the snapshot has changed meanwhile, the run only warns.
@@ -52,13 +47,13 @@ None.
   closes has changed. A file at `-o` that's over 64 MiB, or that the user can't read, isn't compared
   by its bytes, so any write to it counts, and so does a `touch` or a `chmod`.
 - **Warnings** come before the report: first that the text wasn't changed, and then that the
-  snapshot was. With no report, as after a cancel, there's no warning.
+  snapshot was. With no report, as after a cancel, there's no warning. Nor is there one about the
+  snapshot after a failed save, if `-o` led to the snapshot when the editor opened.
 - **Signals.** A hangup or a termination signal closes the editor, or stops the save. Keeping the
   text then has no time limit, so the run waits for a disk that has hung, but if nobody reads its
   messages, it still ends within about 10 s. Once the editor has closed, Ctrl-C also stops the save,
   keeps the text and ends the run by that signal.
 - **Kept text** goes in the temporary folder, or to standard error if it can't be written there. If
   the editor's file can't be read back, it's made private and named as the kept text. If a reopened
-  editor saves a change and then fails, both that text and the one before are kept.
-- **A symbolic link in the temporary folder** is refused if it leads out of that folder.
-- **A device that's more than a whole ring behind** is reported and checked as one that's ahead.
+  editor saves a change and then fails, both that text and the one before are kept. Bytes that
+  aren't UTF-8, as in a Latin-1 comment, become U+FFFD in a copy that the program writes.

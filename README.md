@@ -1,71 +1,87 @@
 # ringedit
 
-Opens a snapshot of a virtio packed descriptor ring as text in your editor. When you quit, it saves
-the snapshot again and names the first descriptor whose avail and used bits contradict the driver's
-wrap counter, and the first fault in a buffer that waits for the device. It can also list those
-buffers.
+ringedit helps you debug a virtio driver from a snapshot of its packed descriptor ring. It opens the
+snapshot as text in your editor, so that you can try a change by hand, such as flipping a flag or
+moving an index. When you quit, it saves the snapshot and checks the ring. Its report names the
+first descriptor whose avail and used bits contradict the driver's wrap counter, and the first fault
+in a buffer that waits for the device. It can also list those buffers.
 
-    stet build -o tmp/ringedit
+    ringedit SNAPSHOT             # edits the snapshot in place
+    ringedit SNAPSHOT -o FILE     # saves to FILE, and leaves the snapshot as it is
+    ringedit --buffers SNAPSHOT   # lists the pending buffers, and every fault
 
-    # A new ring of two descriptors, to try it on.
-    { printf '\2\0\1\1\0\0\0\0'; head -c 32 /dev/zero; } > ring.bin
+## An example
+Build the program, and make a new ring of two descriptors to try it on.
 
-    tmp/ringedit ring.bin               # edits it in place, in $VISUAL or $EDITOR
-    tmp/ringedit ring.bin -o tried.bin  # leaves ring.bin as it is
-    VISUAL=true tmp/ringedit ring.bin   # only checks it
-    tmp/ringedit --buffers ring.bin     # lists the pending buffers, and every fault
+    $ stet build -o tmp/ringedit
+    $ cd tmp
+    $ { printf '\2\0\1\1\0\0\0\0'; head -c 32 /dev/zero; } > ring.bin
 
-Here the driver's next index has been moved to 1, and descriptor 0 has been given some flags:
+Run `./ringedit ring.bin`, and your editor opens with some instructions and then this text:
 
     size 2
-    driver wrap 1 next 1
+    driver wrap 1 next 0
     device wrap 1 next 0
-    desc 0 addr 0x0000000000000000 len 0 id 0 flags write avail used
+    desc 0 empty
     desc 1 empty
 
-Saving that prints:
+Offer the device a buffer, by moving the driver's next index to 1 and filling in descriptor 0. Make
+a driver's mistake too, and set `used`. Here `sed` stands in for your editor, and changes those two
+lines. The report names the mistake, and the ring is saved all the same.
 
+    $ cat > offer.sed <<'END'
+    s/^driver .*/driver wrap 1 next 1/
+    s/^desc 0 .*/desc 0 addr 0x1000 len 1514 id 0 flags write avail used/
+    END
+    $ VISUAL='sed -i -f offer.sed' ./ringedit ring.bin
     Descriptor 0 contradicts the driver's wrap counter, 1: it has avail=1 used=1.
     It's below the driver's next index, so it's from this lap and needs avail=1.
     The device hasn't reached it, so it needs used=0.
 
+Take `used` out again, and save the result in another file. Its listing shows the buffer that you
+offered.
+
+    $ VISUAL="sed -i '/^desc 0/s/ used//'" ./ringedit ring.bin -o mended.bin
+    No descriptor contradicts the driver's wrap counter.
+    $ ./ringedit --buffers mended.bin
+    buffer 0 desc 0 to 0 readable 0 writable 1514 indirect 0
+    pending buffers 1 descriptors 1 of 2
+    No descriptor contradicts the driver's wrap counter.
+
+To get only the report, use an editor that does nothing. The first line is a warning on standard
+error, which you can ignore here.
+
+    $ VISUAL=true ./ringedit mended.bin
+    ringedit: the text wasn't changed. If your editor is still open, make its command wait.
+    No descriptor contradicts the driver's wrap counter.
+
+## Editing
+Set VISUAL or EDITOR to your editor's command, since there's no default. The command has to wait
+until you've finished, as `code --wait` does. If the text comes back untouched, you get the warning
+above. The editor shares the program's input and output, so don't redirect those if it runs in the
+terminal.
+
+The text gives the size, the driver, the device and the descriptors from 0, in that order. To resize
+the ring, change the size and add or delete descriptors to match. Numbers are decimal, or
+hexadecimal after `0x`. Names are in lower case, and `#` starts a comment. The flags are `next`,
+`write`, `indirect`, `avail` and `used`. Bits that virtio doesn't define are kept, and go by number,
+as in `bit3`.
+
 `desc N empty` is short for `desc N addr 0 len 0 id 0 flags`, and a descriptor that's all zeros is
 shown that way. Any other is shown in full, even if it has no flags, so that nothing in it is lost.
-You can write either form, in the editor or for `--text`. `empty` isn't a flag, and only a comment
-may follow it, so to fill a descriptor in, replace that word with the fields.
-
-The editor's command has to wait until you've finished, as `code --wait` does. If the text comes
-back from it untouched, a line on standard error says so. The editor shares the program's input and
-output, so don't redirect those if it runs in the terminal.
+You can write either form. `empty` isn't a flag, and only a comment may follow it, so to fill a
+descriptor in, replace that word with the fields.
 
 If the text can't be read, the editor opens again with each error marked by `#!`. Quit without a
-change to give up, or delete all the text to cancel. If you give up, the editor or the save fails,
-or the run gets a hangup or a termination signal, your text is kept in a file, whose name is printed.
-That holds however long the run was suspended.
-
-If a regular file appears where the ring is to be saved, or changes its bytes or is removed, while
-you edit, the save fails and that path is left as it is. If the snapshot is a regular file that
-changes or is removed, and you aren't saving a change over it, a line on standard error says that
-the report is about the ring in the editor.
-
-| Exit code | Meaning |
-|-|-|
-| 0 | The ring is consistent. |
-| 1 | There's a contradiction or a fault, or the device's position is impossible. An edit is still saved. |
-| 2 | The command line is wrong, `-o` is a folder or isn't in one, or the snapshot or the file for `--text` is unreadable or invalid. The editor isn't opened. |
-| 3 | The edit was canceled, or couldn't be finished or saved. |
-| 101 | In place of 0, if the report couldn't be written, as on a full disk. |
-| 141 | The listing's reader stopped early, as `head` does. |
-
-After a hangup or a termination signal, the run ends by that signal, once your text has been kept.
-While the editor is open, Ctrl-C goes to the editor.
+change to give up, or delete all the text to cancel.
 
 ## What counts as a contradiction
 - Below the driver's next index, avail must equal the driver's wrap counter. From that index on, the
   descriptors are from the previous lap, so avail must be the opposite.
 - From the device's next index up to the driver's, the descriptors are waiting for the device, so
   used must differ from avail. Elsewhere it may be either, since a device skips the rest of a chain.
-- If the device is ahead of the driver, the report says so, and no used bit is checked.
+- If the device is ahead of the driver, or more than a whole ring behind it, the report says so, and
+  no used bit is checked.
 
 The search starts at the driver's next index, and wraps around the ring.
 
@@ -95,15 +111,23 @@ applies to both, and to the listing.
 buffer, oldest first, with the sum of its lengths of each sort. An unfinished buffer's id is `?`.
 Then come the count, and the report with every fault.
 
-    buffer 1 desc 4 to 4 readable 1514 writable 0 indirect 0
-    buffer ? desc 5 to 0 readable 16 writable 512 indirect 0
-    pending buffers 2 descriptors 3 of 6
-    No descriptor contradicts the driver's wrap counter.
-    Descriptor 0 has next but is the last one offered.
+The listing is of the pending descriptors as they are now. A device that finishes out of order
+writes over the oldest of them, so the listing can leave out the very buffer that's stalled. If ids
+0 and 1 were offered and the device finished 1 first, only buffer 1 is listed, though it's done.
 
 With `--buffers --text`, the file is the editor's text, such as a kept text or a ring written by
 hand. If it's empty or can't be read, its errors go to standard error, with the file's own line
 numbers.
+
+## Exit codes
+| Code | Meaning |
+|-|-|
+| 0 | The ring is consistent. |
+| 1 | There's a contradiction or a fault, or the device's position is impossible. An edit is still saved. |
+| 2 | The command line is wrong, `-o` is a folder or isn't in one, or the snapshot or the file for `--text` is unreadable or invalid. The editor isn't opened. |
+| 3 | The edit was canceled, or couldn't be finished or saved. |
+| 101 | The code would have been 0, but the report couldn't be written, as on a full disk. |
+| 141 | The listing's reader stopped early, as `head` does. |
 
 ## The snapshot
 Every number is little-endian. An 8-byte header is followed by one descriptor for each slot.
@@ -113,8 +137,29 @@ Every number is little-endian. An 8-byte header is followed by one descriptor fo
 | Header | u16 ring size, u8 driver wrap counter, u8 device wrap counter, u16 driver next index, u16 device next index |
 | Descriptor | u64 address, u32 length, u16 buffer id, u16 flags |
 
+## When something goes wrong
+If you give up, the editor or the save fails, or the run gets a hangup or a termination signal, your
+text is kept in a file that only you can read, and its name is printed. That holds however long the
+run was suspended. After such a signal, the run ends by it, once your text has been kept. While the
+editor is open, Ctrl-C goes to the editor.
+
+If a regular file appears where the ring is to be saved, or changes its bytes or is removed, while
+you edit, the save fails and that path is left as it is. If the snapshot is a regular file that
+changes or is removed, and you aren't saving a change over it, a line on standard error says that
+the report is about the ring in the editor.
+
+The program has these limits:
+- "couldn't save" can follow a save that replaced the file, if syncing its folder fails. Your text
+  is kept and the exit code is 3, but the file's old bytes are gone.
+- A symbolic link in the temporary folder is refused if it leads out of that folder, even by
+  `--buffers`. So is a link in /tmp that leads elsewhere, even when TMPDIR names another folder.
+- Your text isn't kept after `kill -9`, a power cut, or an unusual signal such as SIGUSR1. If the
+  editor was open, its own file may then be left in the temporary folder.
+- The editor's file may also be left, even after a save, if the run is suspended for long in the
+  instant when that file is being removed.
+
 ## What's proved, and what's only tested
-Proved, for every input:
+These things are proved, for every input:
 - **The snapshot.** It's decoded exactly when it has the layout above, its counters are 0 or 1, and
   every index and buffer id is below the ring size. A ring that's read from text is in range too.
 - **An unchanged text.** The editor first gets a text that describes the snapshot that was read. If
@@ -159,25 +204,23 @@ Proved, for every input:
   of error marks, the checks or the making of a listing, short of running out of memory.
 
 The proofs start at what the library returns from the file and from the editor, and stop at the
-bytes that are handed on to be saved. These are only tested:
-- that the right file gets those bytes and nothing else, even through links and pipes, and that a
-  crash, a failing disk or a second run doesn't damage it;
-- that a save is refused just when its file has appeared, changed or gone, even with two runs at
-  once, and that a `-o` that's a folder or isn't in one is refused before the editor opens;
-- when you're warned that the text wasn't changed, or that the snapshot was;
-- that an unchanged snapshot isn't rewritten when `-o` names the snapshot itself;
-- that the command goes on to open, save or list every valid ring, even one with a fault;
-- which exit code each outcome gets, including 0 for a ring that passes and 1 for one that doesn't;
-- what a fault's line says, including the descriptors and the id that it names;
-- that the instructions and the report atop the editor's text are right;
-- that a refused text is reopened with your lines intact, and which errors are given for which
-  lines, in the editor or with `--text`;
-- that your text is kept after a failure, a signal or a closed pipe, wherever the run is suspended,
-  and only you can read it;
-- that a successful save leaves nothing in the temporary folder;
-- that the largest ring is listed in about a second or less;
-- the warning that the device is ahead, and the other messages.
+bytes that are handed on to be saved. These things are only tested:
+- The right file gets those bytes and nothing else, even through links and pipes. A crash, a failing
+  disk or a second run doesn't damage it.
+- A save is refused just when its file has appeared, changed or gone, even with two runs at once. A
+  `-o` that's a folder or isn't in one is refused before the editor opens.
+- You're warned at the right times that the text wasn't changed, or that the snapshot was.
+- An unchanged snapshot isn't rewritten when `-o` names the snapshot itself.
+- The command goes on to open, save or list every valid ring, even one with a fault.
+- Each outcome gets its exit code, including 0 for a ring that passes and 1 for one that doesn't.
+- A fault's line has the right words, and names the right descriptors and id.
+- The instructions and the report atop the editor's text are right.
+- A refused text is reopened with your lines intact. Each error is given for the right line, in the
+  editor or with `--text`.
+- Your text is kept after a failure, a signal or a closed pipe, wherever the run is suspended, and
+  only you can read it.
+- A successful save leaves nothing in the temporary folder.
+- The largest ring is listed in about a second or less.
+- The warning that the device is ahead is right, and so are the other messages.
 
-Your text isn't kept after `kill -9`, a power cut, or an unusual signal such as SIGUSR1. If the
-editor was open, its own file may then be left in the temporary folder. It may also be left, even
-after a save, if the run is suspended for long in the instant when that file is being removed.
+To check all of this, run `stet prove --thorough` and `stet test --thorough --scripts`.
